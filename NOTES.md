@@ -1,0 +1,16 @@
+# Notes
+
+## Open questions about the spec
+- **What do the networks' files look like?** The spec says only "a plain text format". Here every network uses the same one, and it carries the medians too. A second file says which stations are in which basin.
+- **Which value is "earlier", when the files are read together?** Going by arrival would let the same files give different answers. So a correction beats an ordinary value wherever each is written. Between two of a kind, the later line wins, and files count in the order in which they're named.
+- **How near the date must a value be?** Only a value for that very day counts. A snow course that was measured two days early is left out, and shown as having no current value.
+- **Can a correction withdraw a value?** Not here, since the spec has every record give millimetres.
+
+## Rules that must always hold
+1. A station is in a basin's current sum exactly when it's in its median sum, which is when it has both values.
+2. Nobody who reads the basins sees a record half applied: not one sum without the other, nor one of a station's basins without the rest.
+3. A correction replaces the station's earlier value, and never adds to it.
+4. The same files give the same table, whichever task runs first.
+5. The index is the nearest whole percentage, with a half rounded up. It's absent exactly when the median sum is zero.
+6. A line gives a whole record or is rejected. A line that was cut short never passes for a smaller value.
+7. Every station of a basin is shown once, as counted or as left out.
