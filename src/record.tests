@@ -1,0 +1,57 @@
+const april_1 = Date { year: 2027, month: 4, day: 1 }
+
+test "each kind of record is read" {
+  expect parse("05K14S current 2027-04-01 412 mm")
+    == Record { station: "05K14S", kind: :current, when: :on(april_1), millimetres: 412 }
+  expect parse(" 713:CO:SNTL\tcorrection  2027-04-01  0 mm ")
+    == Record { station: "713:CO:SNTL", kind: :correction, when: :on(april_1), millimetres: 0 }
+  expect parse("A median 02-29 380 mm")
+    == Record { station: "A", kind: :median, when: :yearly(2, 29), millimetres: 380 }
+}
+
+test "a rejection says which part is wrong" {
+  expect parse([0xff]) fails :not_utf8
+  expect parse("A current 2027-04-01 {each("412", "16 in", "412 mm estimated")}") fails :bad_layout
+  expect parse("A, current 2027-04-01 412 mm") fails :bad_station
+  expect parse("A depth 2027-04-01 412 mm") fails :bad_kind
+  expect parse("A current {each("04-01", "2027-02-29", "2027-4-1")} 412 mm") fails :bad_date
+  expect parse("A median {each("2027-04-01", "02-30", "4-1")} 412 mm") fails :bad_day
+
+  amount = each("-99", "+4", "41.2", "1e3", "M", "9223372036854775808")
+  expect parse("A current 2027-04-01 {amount} mm") fails :bad_amount
+}
+
+fn line_for(kind: Kind, date: Date, millimetres: Millimetres) -> Text {
+  when = if kind is :median { "{date.month.zero_pad(2)}-{date.day.zero_pad(2)}" } else { "{date}" }
+  "05K14S {kind.name} {when} {millimetres} mm"
+}
+
+test "any record reads back" (kind: Kind, date: Date, millimetres: Millimetres) {
+  read = parse(line_for(kind, date, millimetres))
+  expect read.station == "05K14S" and read.kind == kind and read.millimetres == millimetres
+  expect read.when.covers(date)
+}
+
+test "a line that was cut short is rejected" (kind: Kind, date: Date, millimetres: Millimetres) {
+  line = line_for(kind, date, millimetres)
+  for size in 0..line.size { expect parse(line.bytes[..size]) fails :bad_layout }
+}
+
+test "a damaged line is rejected, or is read as it now stands" (position: u8, byte: u8) {
+  var line = copy "05K14S current 2027-04-01 412 mm".bytes
+  line[Int(position) % line.size] = byte
+  read = parse(line) catch _ { return }
+  expect line.trim().starts_with("{read.station}") and line.contains("{read.millimetres}")
+}
+
+test "a measurement covers one date, and a median covers that day in every year" {
+  last_year = Date { ..april_1, year: 2026 }
+  expect not When.on(april_1).covers(last_year)
+  expect When.yearly(4, 1).covers(last_year)
+  expect not When.yearly(4, 2).covers(april_1) and not When.yearly(3, 1).covers(april_1)
+}
+
+test "blank lines and comments aren't records" {
+  expect is_blank_or_comment(each("", " \t", "# note", "  #"))
+  expect not is_blank_or_comment("A # note")
+}
