@@ -1,0 +1,82 @@
+// What's known of one station for the date, and which of its records stand.
+import ./record { Kind, Millimetres }
+
+// Where a record was written: its file's place on the command line, and then its line.
+pub data Position { file: Int, line: Int }
+
+pub data Reading { kind: Kind, millimetres: Millimetres, position: Position }
+
+pub data Station { current: Reading? = none, median: Reading? = none }
+
+pub table Lack | message: Str {
+  current      | "no current value"
+  median       | "no median"
+  both         | "no current value or median"
+}
+
+// Tasks deliver readings in any order, so this mustn't depend on which of the two arrived first.
+fn Reading.outranks(self, other: Reading) -> Bool {
+  is_correction = @kind is :correction
+  if is_correction != (other.kind is :correction) { return is_correction }
+  (@position.file, @position.line) > (other.position.file, other.position.line)
+}
+
+fn standing(held: Reading?, arrived: Reading) -> Reading {
+  if held is some(kept) and not arrived.outranks(kept) { kept } else { arrived }
+}
+
+// Returns the station as it is once the reading has arrived.
+pub fn Station.after(self, reading: Reading) -> Station {
+  // A value is kept or replaced, and never added to. The station's other value is left alone.
+  claim if reading.kind is :median {
+    result.current == @current
+      and (result.median == reading or (@median is not none and result.median == @median))
+  } else {
+    result.median == @median
+      and (result.current == reading or (@current is not none and result.current == @current))
+  }
+
+  // A correction replaces any ordinary value, and no ordinary value undoes one.
+  claim if @current is some(held) and held.kind is :current and reading.kind is :correction {
+    result.current == reading
+  }
+
+  claim if @current is some(held) and held.kind is :correction and reading.kind is :current {
+    result.current == held
+  }
+
+  // Of two readings of one kind, the one that was written later stands.
+  claim if @current is some(held) and held.kind == reading.kind and reading.kind is not :median {
+    result.current == if is_written_after(reading, held) { reading } else { held }
+  }
+
+  claim if @median is some(held) and held.kind == reading.kind and reading.kind is :median {
+    result.median == if is_written_after(reading, held) { reading } else { held }
+  }
+
+  match reading.kind {
+    :current | :correction => Station { ..self, current: standing(@current, reading) }
+    :median => Station { ..self, median: standing(@median, reading) }
+  }
+}
+
+// Returns why the station is left out, or none if it counts.
+pub fn Station.lack(self) -> Lack? {
+  match (@current, @median) {
+    (some(_), some(_)) => none
+    (none, some(_)) => :current
+    (some(_), none) => :median
+    (none, none) => :both
+  }
+}
+
+spec fn is_written_after(a: Reading, b: Reading) -> Bool {
+  a.position.file > b.position.file
+    or (a.position.file == b.position.file and a.position.line > b.position.line)
+}
+
+pub proof fn arrival_order_is_ignored(station: Station, a: Reading, b: Reading) {
+  require a.position != b.position
+
+  claim station.after(a).after(b) == station.after(b).after(a)
+}
