@@ -1,0 +1,101 @@
+// One basin's stations, and the two sums that its index comes from.
+import ./percent { Total }
+import ./record { Millimetres, StationId }
+import ./station { Lack, Reading, Station }
+
+pub type Basin {
+  name: Text,
+  stations: Map<StationId, Station>,
+  current_sum: Total = 0,
+  median_sum: Total = 0,
+}
+  // Both sums are over the stations that have both values, and take each of them once.
+  claim @current_sum == @stations.values().sum(each => current_if_paired(each))
+  claim @median_sum == @stations.values().sum(each => median_if_paired(each))
+
+pub data LeftOut { id: StationId, lack: Lack }
+
+// A basin as it was at one moment.
+pub data Summary {
+  name: Text,
+  current_sum: Total,
+  median_sum: Total,
+  counted: List<StationId>,
+  left_out: List<LeftOut>,
+}
+
+// What one station adds to each of a basin's sums.
+data Share { current: Millimetres, median: Millimetres }
+
+fn share_of(station: Station) -> Share {
+  if station.current is some(current) and station.median is some(median) {
+    Share { current: current.millimetres, median: median.millimetres }
+  } else {
+    Share { current: 0, median: 0 }
+  }
+}
+
+pub fn Basin.new(name: Str, members: [StationId]) -> Basin {
+  claim every id: StationId { result.stations.has(id) == members.has(id) }
+  claim every _, station in result.stations { station == Station {} }
+
+  var stations = Map<StationId, Station>()
+  for id in members { stations[id] = Station {} }
+  Basin { name, stations }
+}
+
+pub fn Basin.apply(edit self, id: StationId, reading: Reading) {
+  require @stations.has(id)
+
+  claim @stations[id] == (old @stations)[id].after(reading)
+  claim every other: StationId {
+    other == id or @stations.get(other) == (old @stations).get(other)
+  }
+
+  updated = @stations[id].after(reading)
+  removed = share_of(@stations[id])
+  added = share_of(updated)
+  @stations[id] = updated
+  @current_sum += added.current - removed.current
+  @median_sum += added.median - removed.median
+}
+
+pub fn Basin.summary(self) -> Summary {
+  claim result.current_sum == @current_sum and result.median_sum == @median_sum
+
+  // The stations that are listed as counted are the ones in the sums, and the rest are left out.
+  claim result.counted.size + result.left_out.size == @stations.size
+  claim every id: StationId {
+    result.counted.has(id) == (@stations.get(id) is some(station) and is_paired(station))
+  }
+
+  claim every id, station in @stations {
+    if station.lack() is some(lack) { result.left_out.has(LeftOut { id, lack }) }
+  }
+
+  claim every each in result.left_out {
+    @stations.get(each.id) is some(station) and not is_paired(station)
+  }
+
+  var counted = List<StationId>(), left_out = List<LeftOut>()
+  for id, station in @stations {
+    match station.lack() {
+      none => counted.push(id)
+      some(lack) => left_out.push(LeftOut { id, lack })
+    }
+  }
+
+  Summary { name: @name, current_sum: @current_sum, median_sum: @median_sum, counted, left_out }
+}
+
+spec fn is_paired(station: Station) -> Bool {
+  station.current is not none and station.median is not none
+}
+
+spec fn current_if_paired(station: Station) -> Int {
+  if is_paired(station) and station.current is some(reading) { reading.millimetres } else { 0 }
+}
+
+spec fn median_if_paired(station: Station) -> Int {
+  if is_paired(station) and station.median is some(reading) { reading.millimetres } else { 0 }
+}

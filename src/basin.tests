@@ -1,0 +1,55 @@
+import ./record { Kind }
+import ./station { Position }
+
+fn reading(line: Int, kind: Kind, millimetres: Millimetres) -> Reading {
+  Reading { kind, millimetres, position: Position { file: 0, line } }
+}
+
+fn Basin.sums(self) -> (Total, Total) { (@current_sum, @median_sum) }
+
+test "a station enters both sums when its second value arrives" {
+  var basin = Basin("Animas", ["A"])
+  values = [reading(1, :current, 400), reading(2, :median, 300)]
+  first = each(0, 1)
+  basin.apply("A", values[first])
+  expect basin.sums() == (0, 0)
+  basin.apply("A", values[1 - first])
+  expect basin.sums() == (400, 300)
+}
+
+test "a correction replaces the earlier value" {
+  var basin = Basin("Animas", ["A"])
+  basin.apply("A", reading(1, :median, 300))
+  basin.apply("A", reading(2, :current, 400))
+  basin.apply("A", reading(3, :correction, 40))
+  expect basin.sums() == (40, 300)
+}
+
+test "a summary lists each station once, and zero counts as a value" {
+  var basin = Basin("Animas", ["A", "B", "C", "A", "D"])
+  basin.apply("A", reading(1, :current, 0))
+  basin.apply("A", reading(2, :median, 0))
+  basin.apply("B", reading(3, :current, 400))
+  basin.apply("C", reading(4, :median, 300))
+  expect basin.summary() == Summary {
+    name: "Animas",
+    current_sum: 0,
+    median_sum: 0,
+    counted: ["A"],
+    left_out: [
+      LeftOut { id: "B", lack: :median },
+      LeftOut { id: "C", lack: :current },
+      LeftOut { id: "D", lack: :both },
+    ],
+  }
+}
+
+test "the largest amounts don't overflow the sums" {
+  var basin = Basin("Animas", ["A", "B"])
+  for id in ["A", "B"] {
+    basin.apply(id, reading(1, :current, Int.max_value()))
+    basin.apply(id, reading(2, :median, 1))
+  }
+
+  expect basin.sums() == (i128(Int.max_value()) * 2, 2)
+}
