@@ -1,0 +1,35 @@
+// The table that the forecaster reads.
+import unicode { Align }
+import ./basin { Summary }
+import ./percent
+
+const headings: List<Text> = ["Basin", "Index", "Current mm", "Median mm", "Counted", "Left out"]
+const alignments: [Align] = [:left, :right, :right, :right, :left, :left]
+const absent = "-"
+
+pub fn format(basins: [Summary]) -> Text {
+  var rows: List<List<Text>> = [headings]
+  for basin in basins { rows += rows_for(basin) }
+  unicode.format_table(rows, alignments)
+}
+
+// The stations run down the page, so that a large basin doesn't make the table wide.
+fn rows_for(basin: Summary) -> List<List<Text>> {
+  index =
+    percent.of_median(basin.current_sum, basin.median_sum).map(whole => "{whole}%") else absent
+  left_out = basin.left_out.map(each => "{each.id} ({each.lack.message})")
+
+  List.filled_by(max(basin.counted.size, left_out.size), row => {
+    figures: List<Text> = if row == 0 {
+      [basin.name, index, "{basin.current_sum}", "{basin.median_sum}"]
+    } else {
+      ["", "", "", ""]
+    }
+
+    figures + [list_cell(basin.counted, row), list_cell(left_out, row)]
+  })
+}
+
+fn list_cell(items: [Text], row: Int) -> Text {
+  if items.is_empty() and row == 0 { absent } else { items.get(row) else "" }
+}
