@@ -14,3 +14,13 @@
 5. The index is the nearest whole percentage, with a half rounded up. It's absent exactly when the median sum is zero.
 6. A line gives a whole record or is rejected. A line that was cut short never passes for a smaller value.
 7. Every station of a basin is shown once, as counted or as left out.
+
+## Other rules
+- A station id means the same station in every network, and capitals matter.
+- Stations that have a record for the date but are in no basin are named on standard error, since that's how a mistyped id shows. They don't change the exit code.
+- A bad line is reported even if it's for another day or for a station that's in no basin.
+- An amount with a sign or a fraction is rejected, so a marker for "missing" such as -99.9 never counts. Zero is a value. No amount is refused as implausible, up to 2^63 - 1.
+- A correction counts even if there was no earlier value. To change a median, write a later one.
+- February 29 needs its own median.
+- Basins and their stations are shown in the basins file's order. A basin may take several lines there, and a station that it lists twice counts once.
+- As many files are read at once as there are cores.

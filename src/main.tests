@@ -1,5 +1,6 @@
 // These tests run the real main on a simulated machine.
 import server/scenarios { CommandResult, run_command, start_command, write_file }
+import ./record { Kind }
 
 const options = "--date 2027-04-01 --basins basins"
 
@@ -114,5 +115,87 @@ test "a table that can't be written is reported" with scenarios {
     process = start_command("{options} courses")
     process.close_output()
     expect process.wait_for_exit(1m) == 3
+  })
+}
+
+test "whatever fails, and in any order of tasks, the table is right or isn't printed"
+    with scenarios {
+  with_tool(() => {
+    write_file("late", "B correction 2027-04-01 400 mm")
+    result = simulate(() => run_command("{options} courses late sensors"))
+    if result.exit_code == 0 {
+      expect result == CommandResult { stdout: corrected_table }
+    } else {
+      expect result.stdout == ""
+      expect result.exit_code == if result.stderr.contains("table is incomplete") { 3 } else { 2 }
+    }
+  })
+}
+
+// There are few stations, so that records often compete.
+type Site = a | b | c
+data Entry { site: Site, kind: Kind, is_for_another_day: Bool, millimetres: u8 }
+
+fn Entry.line(self) -> Text {
+  year = if @kind is :median { "" } else { "2027-" }
+  day = if @is_for_another_day { "04-02" } else { "04-01" }
+  "{@site.name} {@kind.name} {year}{day} {@millimetres} mm"
+}
+
+fn last_value(entries: [Entry], site: Site, kind: Kind) -> u8? {
+  entries.last_where(entry => {
+    entry.site == site and entry.kind == kind and not entry.is_for_another_day
+  })?.millimetres
+}
+
+// Returns the words of a basin's rows, worked out from all the files' entries in order.
+fn model_rows(name: Str, sites: [Site], entries: [Entry]) -> Text {
+  var current_sum = 0, median_sum = 0, counted = List<Text>(), left_out = List<Text>()
+  for site in sites {
+    current = last_value(entries, site, :correction) else last_value(entries, site, :current)
+    match (current, last_value(entries, site, :median)) {
+      (some(value), some(median)) => {
+        current_sum += value
+        median_sum += median
+        counted.push(site.name)
+      }
+      (some(_), none) => left_out.push("{site.name} (no median)")
+      (none, some(_)) => left_out.push("{site.name} (no current value)")
+      (none, none) => left_out.push("{site.name} (no current value or median)")
+    }
+  }
+
+  index = if median_sum == 0 {
+    "-"
+  } else {
+    rounds_up = 2 * (100 * current_sum % median_sum) >= median_sum
+    "{100 * current_sum / median_sum + if rounds_up { 1 } else { 0 }}%"
+  }
+
+  if counted.is_empty() { counted.push("-") }
+  if left_out.is_empty() { left_out.push("-") }
+  var rows = "{name} {index} {current_sum} {median_sum}"
+  for row in 0..sites.size {
+    rows += " {counted.get(row) else ""} {left_out.get(row) else ""}"
+  }
+
+  rows
+}
+
+test "the table matches a model that reads the files one by one" (networks: [List<Entry>; 3])
+    with scenarios {
+  entries = networks[0] + networks[1] + networks[2]
+  expected = [
+    "Basin Index Current mm Median mm Counted Left out",
+    model_rows("West", [:a, :b], entries),
+    model_rows("All", [:c, :b, :a], entries),
+  ].join(" ")
+
+  with_tool(() => {
+    write_file("basins", "West = a b\nAll = c b a")
+    for index, network in networks { write_file("n{index}", network.map(Entry.line).join("\n")) }
+    result = run_command("{options} n0 n1 n2")
+    expect result.exit_code == 0 and result.stderr == ""
+    expect result.stdout.words().list() == expected.words().list()
   })
 }
