@@ -123,11 +123,13 @@ test "whatever fails, and in any order of tasks, the table is right or isn't pri
   with_tool(() => {
     write_file("late", "B correction 2027-04-01 400 mm")
     result = simulate(() => run_command("{options} courses late sensors"))
-    if result.exit_code == 0 {
-      expect result == CommandResult { stdout: corrected_table }
-    } else {
-      expect result.stdout == ""
-      expect result.exit_code == if result.stderr.contains("table is incomplete") { 3 } else { 2 }
+    match result.exit_code {
+      0 => expect result == CommandResult { stdout: corrected_table }
+      2 => expect result.stdout == "" and result.stderr.starts_with("snowpack: ")
+      3 => expect result.stdout == "" and result.stderr.contains("the table is incomplete")
+
+      // The simulator killed it.
+      else => expect result.exit_code == 137 and result.stdout == ""
     }
   })
 }
