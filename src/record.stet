@@ -28,10 +28,16 @@ pub table Rejection | message: Str {
 }
 
 pub fn is_station_id(word: Str) -> Bool {
+  claim result == is_id(word)
+
   word.size > 0 and word.bytes.all(byte => id_bytes.has(byte))
 }
 
-pub fn is_blank_or_comment(line: [u8]) -> Bool { line.trim_start().first() is none | some('#') }
+pub fn is_blank_or_comment(line: [u8]) -> Bool {
+  claim result == is_ignored(line)
+
+  line.trim_start().first() is none | some('#')
+}
 
 pub fn When.covers(self, date: Date) -> Bool {
   match self {
@@ -41,20 +47,19 @@ pub fn When.covers(self, date: Date) -> Bool {
 }
 
 pub fn parse(line: [u8]) -> Record {
+  // A record accounts for the whole line, and each of its parts is the one that was written.
+  claim if succeeds { spells(line, result) }
+
+  // Any line that spells a record is accepted as that record.
+  claim every record: Record {
+    if spells(line, record) { succeeds and result == record }
+  }
+
   text = line.utf8() else fail Rejection.not_utf8
   from_fields(text.words().list())
 }
 
 fn from_fields(fields: [Str]) -> Record {
-  // A record accounts for the whole line, and has the station and the amount that were written.
-  claim if succeeds {
-    fields.size == 5
-      and result.station == fields[0]
-      and result.kind.name == fields[1]
-      and result.millimetres == fields[3].parse_digits(10)
-      and fields[4] == "mm"
-  }
-
   // The unit comes last, so that a line that's cut off inside its amount is rejected.
   [station, kind_word, when_word, amount, "mm"] = fields else fail Rejection.bad_layout
   if not is_station_id(station) { fail Rejection.bad_station }
@@ -65,11 +70,89 @@ fn from_fields(fields: [Str]) -> Record {
 }
 
 fn parse_when(kind: Kind, word: Str) -> When {
+  claim if succeeds { spells_when(word, kind, result) }
+  claim every when: When {
+    if spells_when(word, kind, when) { succeeds and result == when }
+  }
+
   match kind {
     :current | :correction => :on(Date.parse(word) else fail Rejection.bad_date)
     :median => {
       date = Date.parse("{leap_year}-{word}") else fail Rejection.bad_day
       :yearly(date.month, date.day)
+    }
+  }
+}
+
+// Whether the line is a way to write the record.
+pub spec fn spells(line: [u8], record: Record) -> Bool {
+  fields = line.word_list()
+  is_utf8(line)
+    and fields.size == 5
+    and fields[0] == record.station
+    and fields[1] == record.kind.name
+    and spells_when(fields[2], record.kind, record.when)
+    and fields[3].parse_digits(10) == record.millimetres
+    and fields[4] == "mm"
+}
+
+spec fn spells_when(word: [u8], kind: Kind, when: When) -> Bool {
+  match when {
+    :on(date) => kind is not :median and word == "{date}"
+    :yearly(month, day) => kind is :median
+      and day <= most_days_in(month)
+      and word == "{month.zero_pad(2)}-{day.zero_pad(2)}"
+  }
+}
+
+spec fn most_days_in(month: Int) -> Int {
+  match month {
+    2 => 29
+    4 | 6 | 9 | 11 => 30
+    else => 31
+  }
+}
+
+pub spec fn is_id(word: [u8]) -> Bool {
+  word.size > 0 and every byte in word {
+    byte is 'a'..='z' | 'A'..='Z' | '0'..='9' | ':' | '-' | '_' | '.'
+  }
+}
+
+// Whether the line has no words, or its first word begins with #.
+pub spec fn is_ignored(line: [u8]) -> Bool {
+  words = line.word_list()
+  words.size == 0 or words[0].first() == '#'
+}
+
+// A line that was cut short never passes for another record, such as one with a smaller amount.
+pub proof fn cut_line_is_no_other_record(line: [u8], size: Size) {
+  require size <= line.size
+
+  claim if parse(line) returns whole {
+    if parse(line[..size]) returns cut { cut == whole }
+  }
+
+  cut_keeps_earlier_words(line, size)
+}
+
+// Cutting a line can only change the last of the words that are left.
+proof fn cut_keeps_earlier_words(line: [u8], size: Int) {
+  require 0 <= size <= line.size
+  decreases line.size
+
+  spec left = line[..size].word_list()
+  claim left.size <= line.word_list().size
+  claim every at in 0..left.size - 1 { left[at] == line.word_list()[at] }
+
+  start = line[..size].word_start(0)
+  if start < size {
+    end = line[..size].word_end(start + 1)
+    prove line.word_start(0) == start
+    if end < size {
+      prove line.word_end(start + 1) == end
+      cut_keeps_earlier_words(line[end..], size - end)
+      prove line[end..][..size - end] == line[..size][end..]
     }
   }
 }
