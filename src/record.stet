@@ -40,6 +40,12 @@ pub fn is_blank_or_comment(line: [u8]) -> Bool {
 }
 
 pub fn When.covers(self, date: Date) -> Bool {
+  // A measurement is used on its own date alone, and a median on its day in any year.
+  claim result == match self {
+    :on(measured) => measured.day_number() == date.day_number()
+    :yearly(month, day) => (month, day) == (date.month, date.day)
+  }
+
   match self {
     :on(measured) => measured == date
     :yearly(month, day) => month == date.month and day == date.day
@@ -123,6 +129,16 @@ pub spec fn is_id(word: [u8]) -> Bool {
 pub spec fn is_ignored(line: [u8]) -> Bool {
   words = line.word_list()
   words.size == 0 or words[0].first() == '#'
+}
+
+// A line is used exactly when it has the date that was asked for, or that date's MM-DD if it's a
+// median. So last year's snow, or the next day's median, never gets into an index.
+pub proof fn used_lines_have_the_date(line: [u8], date: Date) {
+  claim if parse(line) returns record {
+    written = line.word_list()[2]
+    record.when.covers(date)
+      == if record.kind is :median { "{date}".bytes[5..] == written } else { "{date}" == written }
+  }
 }
 
 // A line that was cut short never passes for another record, such as one with a smaller amount.

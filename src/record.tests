@@ -51,6 +51,13 @@ test "a measurement covers one date, and a median covers that day in every year"
   expect not When.yearly(4, 2).covers(april_1) and not When.yearly(3, 1).covers(april_1)
 }
 
+test "February 29 has a median of its own" {
+  leap_day = Date { year: 2028, month: 2, day: 29 }
+  expect When.yearly(2, 29).covers(leap_day)
+  expect not each(When.yearly(2, 28), When.yearly(3, 1)).covers(leap_day)
+  expect not When.yearly(2, 29).covers(Date { year: 2027, month: 3, day: 1 })
+}
+
 test "blank lines and comments aren't records" {
   expect is_blank_or_comment(each("", " \t", "# note", "  #"))
   expect not is_blank_or_comment("A # note")
