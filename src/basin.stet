@@ -61,6 +61,7 @@ pub fn Basin.apply(edit self, id: StationId, reading: Reading) {
 }
 
 pub fn Basin.summary(self) -> Summary {
+  claim result.name == @name
   claim result.current_sum == @current_sum and result.median_sum == @median_sum
 
   // The stations that are listed as counted are the ones in the sums, and the rest are left out.
@@ -69,12 +70,13 @@ pub fn Basin.summary(self) -> Summary {
     result.counted.has(id) == (@stations.get(id) is some(station) and is_paired(station))
   }
 
+  // A station is left out for just the values that it's missing.
   claim every id, station in @stations {
-    if station.lack() is some(lack) { result.left_out.has(LeftOut { id, lack }) }
+    is_paired(station) or result.left_out.any(each => each.id == id)
   }
 
   claim every each in result.left_out {
-    @stations.get(each.id) is some(station) and not is_paired(station)
+    @stations.get(each.id) is some(station) and is_missing(station, each.lack)
   }
 
   var counted = List<StationId>(), left_out = List<LeftOut>()
@@ -90,6 +92,14 @@ pub fn Basin.summary(self) -> Summary {
 
 spec fn is_paired(station: Station) -> Bool {
   station.current is not none and station.median is not none
+}
+
+spec fn is_missing(station: Station, lack: Lack) -> Bool {
+  match lack {
+    :current => station.current is none and station.median is not none
+    :median => station.current is not none and station.median is none
+    :both => station.current is none and station.median is none
+  }
 }
 
 spec fn current_if_paired(station: Station) -> Int {

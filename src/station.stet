@@ -62,6 +62,10 @@ pub fn Station.after(self, reading: Reading) -> Station {
 
 // Returns why the station is left out, or none if it counts.
 pub fn Station.lack(self) -> Lack? {
+  // The reason names each value that's missing, and none that's there.
+  claim (result is some(:current | :both)) == (@current is none)
+  claim (result is some(:median | :both)) == (@median is none)
+
   match (@current, @median) {
     (some(_), some(_)) => none
     (none, some(_)) => :current
