@@ -8,11 +8,16 @@ pub type Basin {
   stations: Map<StationId, Station>,
   current_sum: Total = 0,
   median_sum: Total = 0,
+  received: ProofOnly<List<Delivery>> = proof_only([]),
 }
   // Both sums are over the stations that have both values, and take each of them once.
   claim @current_sum == @stations.values().sum(each => current_if_paired(each))
   claim @median_sum == @stations.values().sum(each => median_if_paired(each))
 
+  // However many readings a station has had, it holds its last correction, or else its last value.
+  claim every id, held in @stations { station.holds_last(held, readings_for(id, @received)) }
+
+pub data Delivery { id: StationId, reading: Reading }
 pub data LeftOut { id: StationId, lack: Lack }
 
 // A basin as it was at one moment.
@@ -36,6 +41,7 @@ fn share_of(station: Station) -> Share {
 }
 
 pub fn Basin.new(name: Str, members: [StationId]) -> Basin {
+  claim result.name == name and result.received.is_empty()
   claim every id: StationId { result.stations.has(id) == members.has(id) }
   claim every _, station in result.stations { station == Station {} }
 
@@ -47,17 +53,21 @@ pub fn Basin.new(name: Str, members: [StationId]) -> Basin {
 pub fn Basin.apply(edit self, id: StationId, reading: Reading) {
   require @stations.has(id)
 
+  claim @name == old @name
+  claim @received == old @received + [Delivery { id, reading }]
   claim @stations[id] == (old @stations)[id].after(reading)
   claim every other: StationId {
     other == id or @stations.get(other) == (old @stations).get(other)
   }
 
+  proof station.after_keeps_last(@stations[id], readings_for(id, @received), reading)
   updated = @stations[id].after(reading)
   removed = share_of(@stations[id])
   added = share_of(updated)
   @stations[id] = updated
   @current_sum += added.current - removed.current
   @median_sum += added.median - removed.median
+  @received = proof_only(@received + [Delivery { id, reading }])
 }
 
 pub fn Basin.summary(self) -> Summary {
@@ -88,6 +98,10 @@ pub fn Basin.summary(self) -> Summary {
   }
 
   Summary { name: @name, current_sum: @current_sum, median_sum: @median_sum, counted, left_out }
+}
+
+spec fn readings_for(id: StationId, received: [Delivery]) -> [Reading] {
+  received.filter(each => each.id == id).map(each => each.reading)
 }
 
 spec fn is_paired(station: Station) -> Bool {

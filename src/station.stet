@@ -84,3 +84,42 @@ pub proof fn arrival_order_is_ignored(station: Station, a: Reading, b: Reading) 
 
   claim station.after(a).after(b) == station.after(b).after(a)
 }
+
+// Whether the station holds the last correction among the readings, or else the last ordinary
+// value, and the last median. "Last" goes by where they were written, and not by the list's order.
+pub spec fn holds_last(station: Station, readings: [Reading]) -> Bool {
+  has_correction = any each in readings { each.kind is :correction }
+  is_last(station.current, if has_correction { :correction } else { :current }, readings)
+    and is_last(station.median, :median, readings)
+}
+
+spec fn is_last(held: Reading?, kind: Kind, readings: [Reading]) -> Bool {
+  match held {
+    none => every each in readings { each.kind != kind }
+    some(kept) => kept.kind == kind
+      and readings.has(kept)
+      and every each in readings { each.kind != kind or not is_written_after(each, kept) }
+  }
+}
+
+pub proof fn after_keeps_last(station: Station, earlier: [Reading], reading: Reading) {
+  require holds_last(station, earlier)
+
+  claim holds_last(station.after(reading), earlier + [reading])
+}
+
+// Any number of readings leave a station the same, in whatever order they arrive.
+pub proof fn any_arrival_order_is_ignored(
+  a: Station,
+  a_readings: [Reading],
+  b: Station,
+  b_readings: [Reading],
+) {
+  require holds_last(a, a_readings), holds_last(b, b_readings)
+  require is_permutation(a_readings, b_readings)
+  require every x in a_readings {
+    every y in a_readings { x.position != y.position or x == y }
+  }
+
+  claim a == b
+}
