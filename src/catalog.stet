@@ -7,6 +7,8 @@ pub type Catalog {
   // Each basin's name and stations, in the file's order.
   pub readonly basins: Map<Text, List<StationId>> = Map(),
 }
+  // A basin with no stations would get no row in the table.
+  claim every _, ids in @basins { ids.size > 0 }
 
 pub table Problem | message: Str {
   not_utf8        | "the line isn't UTF-8"
@@ -14,10 +16,34 @@ pub table Problem | message: Str {
   bad_station     | record.Rejection.bad_station.message
 }
 
-pub fn Catalog.new() -> Catalog { Catalog {} }
+pub fn Catalog.new() -> Catalog {
+  claim result.basins.is_empty()
+
+  Catalog {}
+}
 
 // A basin that's named on several lines has the stations of them all.
 pub fn Catalog.add_line(edit self, line: [u8]) {
+  claim succeeds == (record.is_ignored(line) or is_entry(line))
+  claim if fails or record.is_ignored(line) { identical(self, old self) }
+
+  // The line's basin gains the line's stations, and no other basin changes.
+  claim if succeeds and not record.is_ignored(line) {
+    every name: Text {
+      if name == name_in(line) {
+        @basins.get(name) is some(ids) and ids == ((old @basins).get(name) else []) + ids_in(line)
+      } else {
+        @basins.get(name) == (old @basins).get(name)
+      }
+    }
+  }
+
+  // A new basin comes last, and the others keep their places.
+  claim if succeeds and not record.is_ignored(line) {
+    names = (old @basins).keys()
+    @basins.keys() == if names.has(name_in(line)) { names } else { names + [name_in(line)] }
+  }
+
   if record.is_blank_or_comment(line) { return }
   text = line.utf8() else fail Problem.not_utf8
   (before, some(after)) = text.cut('=') else fail Problem.bad_layout
@@ -26,7 +52,13 @@ pub fn Catalog.add_line(edit self, line: [u8]) {
   if name.is_empty() or ids.is_empty() { fail Problem.bad_layout }
   if not ids.all(id => record.is_station_id(id)) { fail Problem.bad_station }
 
-  for id in ids { @basins.get_or_insert(name, []).push(id) }
+  edit members = @basins.get_or_insert(name, [])
+  spec earlier = members
+  for at, id in ids {
+    invariant members == earlier + ids[..at]
+
+    members.push(id)
+  }
 }
 
 // Returns the places of each station's basins, where the first basin's place is 0.
@@ -38,3 +70,14 @@ pub fn Catalog.places_by_station(self) -> Map<StationId, List<Int>> {
 
   places
 }
+
+// Whether the line is a name, an equals sign and one or more station ids.
+spec fn is_entry(line: [u8]) -> Bool {
+  is_utf8(line)
+    and name_in(line).size > 0
+    and ids_in(line).size > 0
+    and every id in ids_in(line) { record.is_id(id) }
+}
+
+spec fn name_in(line: [u8]) -> [u8] { line.cut('=').0.trim() }
+spec fn ids_in(line: [u8]) -> List<List<u8>> { (line.cut('=').1 else []).word_list() }
