@@ -63,12 +63,43 @@ pub fn Catalog.add_line(edit self, line: [u8]) {
 
 // Returns the places of each station's basins, where the first basin's place is 0.
 pub fn Catalog.places_by_station(self) -> Map<StationId, List<Int>> {
+  claim @is_indexed_by(result)
+
   var places = Map<StationId, List<Int>>()
   for place, ids in @basins.values() {
-    for id in ids { places.get_or_insert(id, []).push_unique(place) }
+    invariant every _, found in places { found.size > 0 }
+    invariant every other: StationId, at: Int {
+      times_listed(places, other, at) == if at < place and @lists(at, other) { 1 } else { 0 }
+    }
+
+    for done, id in ids {
+      invariant every _, found in places { found.size > 0 }
+      invariant every other: StationId, at: Int {
+        is_done = at < place or (at == place and ids[..done].has(other))
+        times_listed(places, other, at) == if is_done and @lists(at, other) { 1 } else { 0 }
+      }
+
+      places.get_or_insert(id, []).push_unique(place)
+    }
   }
 
   places
+}
+
+// Whether there's a basin at this place, and the station is in it.
+pub spec fn Catalog.lists(self, place: Int, id: StationId) -> Bool {
+  0 <= place < @basins.size and @basins.values()[place].has(id)
+}
+
+// Whether `places` has each station's basins once each, and has nothing else.
+pub spec fn Catalog.is_indexed_by(self, places: Map<StationId, List<Int>>) -> Bool {
+  (every _, found in places { found.size > 0 }) and every id: StationId, place: Int {
+    times_listed(places, id, place) == if @lists(place, id) { 1 } else { 0 }
+  }
+}
+
+spec fn times_listed(places: Map<StationId, List<Int>>, id: StationId, place: Int) -> Int {
+  (places.get(id) else []).count_of(place)
 }
 
 // Whether the line is a name, an equals sign and one or more station ids.
