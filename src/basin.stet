@@ -4,11 +4,11 @@ import ./record { Millimetres, StationId }
 import ./station { Lack, Reading, Station }
 
 pub type Basin {
-  name: Text,
-  stations: Map<StationId, Station>,
+  pub readonly name: Text,
+  pub readonly stations: Map<StationId, Station>,
   current_sum: Total = 0,
   median_sum: Total = 0,
-  received: ProofOnly<List<Delivery>> = proof_only([]),
+  pub readonly received: ProofOnly<List<Delivery>> = proof_only([]),
 }
   // Both sums are over the stations that have both values, and take each of them once.
   claim @current_sum == @stations.values().sum(each => current_if_paired(each))

@@ -19,15 +19,31 @@ pub Slot is Basins {
   fn summary(self, _place: Int) -> Summary { @basin.summary() }
 }
 
-pub fn empty_basins(catalog: Catalog) -> List<Slot> {
-  catalog.basins.map((name, members) => Slot { basin: Basin(name, members) })
+// The way to the basins, which only `set_up` makes.
+pub type Board {
+  pub readonly catalog: ProofOnly<Catalog>,
+  basin_count: Size,
+  places: Map<StationId, List<Int>>,
 }
+  claim @basin_count == @catalog.basins.size and @catalog.is_indexed_by(@places)
 
-// The way to the basins. It has to be made from the same catalog as they were.
-pub type Board { basin_count: Size, places: Map<StationId, List<Int>> }
+// Returns the catalog's basins, which have had no readings yet, and the board that leads to them.
+pub fn set_up(catalog: Catalog) -> (Board, List<Slot>) {
+  claim identical(result.0.catalog, catalog)
+  claim result.1.size == catalog.basins.size
+  claim every place, slot in result.1 {
+    slot.basin.name == catalog.basins.keys()[place]
+      and slot.basin.received.is_empty()
+      and every id: StationId { slot.basin.stations.has(id) == catalog.lists(place, id) }
+  }
 
-pub fn Board.new(catalog: Catalog) -> Board {
-  Board { basin_count: catalog.basins.size, places: catalog.places_by_station() }
+  board = Board {
+    catalog: proof_only(catalog),
+    basin_count: catalog.basins.size,
+    places: catalog.places_by_station(),
+  }
+
+  (board, catalog.basins.map((name, members) => Slot { basin: Basin(name, members) }))
 }
 
 // Applies the reading to all of the station's basins as one step. Returns false if it's in none.

@@ -45,8 +45,8 @@ fn is_consistent(basins: [Summary]) -> Bool {
 }
 
 test "a station that's in no basin changes nothing" {
-  board = Board(two_basins())
-  with Basins = empty_basins(two_basins()) {
+  (board, basins) = set_up(two_basins())
+  with Basins = take basins {
     before = board.snapshot()
     position = Position { file: 0, line: 1 }
     expect not board.post("X", Reading { kind: :current, millimetres: 1, position })
@@ -63,8 +63,8 @@ fn send_for_every_site(board: Board, kind: Kind) {
 }
 
 test "at every step, both sums cover the same stations, and the basins agree" {
-  board = Board(two_basins())
-  with Basins = empty_basins(two_basins()) {
+  (board, basins) = set_up(two_basins())
+  with Basins = take basins {
     // One task has the current values, one the corrections and one the medians.
     _ = sim.always(
       () => is_consistent([Basins.summary(0), Basins.summary(1)]),
@@ -139,8 +139,8 @@ test "ingests, corrections and looks match some sequential order" (scripts: [Ste
     :post(Post { site: :ridge, kind: :median, amount: 1 }),
   ]
 
-  board = Board(two_basins())
-  with Basins = empty_basins(two_basins()) {
+  (board, basins) = set_up(two_basins())
+  with Basins = take basins {
     var calls: List<Calls> = [run_script(board, 0, opening)]
     calls += cores.map([1, 2, 3], file => run_script(board, file, scripts[file - 1]))
     calls.push(run_script(board, 4, [:look]))

@@ -4,7 +4,7 @@ import cores
 import io
 import time { Date }
 import ./basin { Summary }
-import ./board { Basins, Board, empty_basins }
+import ./board { Basins, Board, set_up }
 import ./catalog { Catalog, Problem }
 import ./record { Rejection, StationId }
 import ./station { Position, Reading }
@@ -32,8 +32,12 @@ pub fn read_catalog(path: Path) -> Catalog {
 
 // Reads the files together, with a task for each.
 pub fn read_networks(catalog: Catalog, date: Date, files: [cli.File]) -> Outcome {
-  board = Board(catalog)
-  with Basins = empty_basins(catalog) {
+  // There's one board and one list of basins, so they can't come from different catalogs.
+  claim set_up.calls.size == 1
+  claim before set_up(given) { identical(given, catalog) }
+
+  (board, basins) = set_up(catalog)
+  with Basins = take basins {
     indexes = List.filled_by(files.size, index => index)
     unused = cores.map(indexes, index => read_network(board, date, index, files[index].path()))
     Outcome { basins: board.snapshot(), unused }
