@@ -1,6 +1,6 @@
 // The basins that the tasks share. Each basin has its own lock, so tasks only wait for each other
 // when their stations have a basin in common.
-import ./basin { Basin, Summary }
+import ./basin { Basin, Delivery, Summary }
 import ./catalog { Catalog }
 import ./record { StationId }
 import ./station { Reading }
@@ -15,8 +15,17 @@ pub port Basins {
 pub locked type Slot { basin: Basin }
 
 pub Slot is Basins {
-  fn apply(edit self, _place: Int, id: StationId, reading: Reading) { @basin.apply(id, reading) }
-  fn summary(self, _place: Int) -> Summary { @basin.summary() }
+  fn apply(edit self, _place: Int, id: StationId, reading: Reading) {
+    claim @basin.received == (old @basin).received + [Delivery { id, reading }]
+
+    @basin.apply(id, reading)
+  }
+
+  fn summary(self, _place: Int) -> Summary {
+    claim result == @basin.summary()
+
+    @basin.summary()
+  }
 }
 
 // The way to the basins, which only `set_up` makes.
@@ -48,6 +57,18 @@ pub fn set_up(catalog: Catalog) -> (Board, List<Slot>) {
 
 // Applies the reading to all of the station's basins as one step. Returns false if it's in none.
 pub fn Board.post(self, id: StationId, reading: Reading) -> Bool {
+  claim result == any place in 0..@catalog.basins.size { @catalog.lists(place, id) }
+
+  // Each of the station's basins gets this reading once, and no other basin gets anything.
+  claim before Basins.apply(place, to, sent) {
+    @catalog.lists(place, id) and to == id and sent == reading
+  }
+
+  claim places_reached() == (@places.get(id) else [])
+  claim every place: Int {
+    places_reached().count_of(place) == if @catalog.lists(place, id) { 1 } else { 0 }
+  }
+
   places = @places.get(id) else return false
   atomic Basins[..places] {
     for place in places { Basins.apply(place, id, reading) }
@@ -58,5 +79,13 @@ pub fn Board.post(self, id: StationId, reading: Reading) -> Bool {
 
 // Returns every basin as it was at one moment.
 pub fn Board.snapshot(self) -> List<Summary> {
+  claim Basins.apply never called
+  claim result.size == @catalog.basins.size
+  claim every place, summary in result {
+    any Basins.summary(asked) returned answer { asked == place and answer == summary }
+  }
+
   atomic Basins { List.filled_by(@basin_count, place => Basins.summary(place)) }
 }
+
+spec fn places_reached() -> List<Int> { Basins.apply.calls.map(call => call.args.place) }

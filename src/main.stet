@@ -3,12 +3,16 @@ import cli
 import io
 import system
 import time { Date }
+import ./board
 import ./ingest { BadCatalog, Unused }
 import ./report
 
 const exit_rejected_lines: u8 = 1
 const exit_bad_input: u8 = 2
 const exit_output_lost: u8 = 3
+
+// Only these two have the atomic blocks that keep the basins in step with each other.
+claim never uses board.Basins except [board.Board.post, board.Board.snapshot]
 
 // Prints each basin's snowpack as a percentage of its median for the date.
 data Options {
