@@ -36,6 +36,11 @@ pub fn read_networks(catalog: Catalog, date: Date, files: [cli.File]) -> Outcome
   claim set_up.calls.size == 1
   claim before set_up(given) { identical(given, catalog) }
 
+  // A file's rank is its place on the command line.
+  claim before read_network(_, wanted, index, path) {
+    wanted == date and 0 <= index < files.size and path == files[index].path()
+  }
+
   (board, basins) = set_up(catalog)
   with Basins = take basins {
     indexes = List.filled_by(files.size, index => index)
@@ -45,20 +50,47 @@ pub fn read_networks(catalog: Catalog, date: Date, files: [cli.File]) -> Outcome
 }
 
 fn read_network(board: Board, date: Date, file_index: Int, path: Path) -> Unused {
+  // Positions rise through the file, so a later line beats an earlier one, and no two lines tie.
+  claim before use_line(_, wanted, position, _, _) {
+    wanted == date and position.file == file_index and position.line == use_line.calls.size + 1
+  }
+
   var unused = Unused {}, number = 0
   io.reader(path).each_line(line => {
     number += 1
-    if record.is_blank_or_comment(line) { return }
-    parsed = record.parse(line) catch reason {
-      unused.rejected.push(RejectedLine { number, reason })
-      return
-    }
-
-    if not parsed.when.covers(date) { return }
-    position = Position { file: file_index, line: number }
-    reading = Reading { kind: parsed.kind, millimetres: parsed.millimetres, position }
-    if not board.post(parsed.station, reading) { unused.in_no_basin.add(parsed.station) }
+    use_line(board, date, Position { file: file_index, line: number }, line, edit unused)
   })
 
   unused
+}
+
+fn use_line(board: Board, date: Date, position: Position, line: [u8], edit unused: Unused) {
+  // Nothing is posted but the line's own record, once, and only if it's for the date.
+  claim Board.post.calls.size <= 1
+  claim before Board.post(_, id, reading) {
+    record.parse(line) returns written
+      and written.when.covers(date)
+      and id == written.station
+      and reading == Reading { kind: written.kind, millimetres: written.millimetres, position }
+  }
+
+  // No record for the date is lost.
+  claim if record.parse(line) returns written and written.when.covers(date) { Board.post called }
+
+  // A line is reported exactly when it isn't a record, a comment or blank.
+  claim if not record.is_ignored(line) and record.parse(line) fails reason {
+    unused.rejected == (old unused).rejected + [RejectedLine { number: position.line, reason }]
+  } else {
+    unused.rejected == (old unused).rejected
+  }
+
+  if record.is_blank_or_comment(line) { return }
+  parsed = record.parse(line) catch reason {
+    unused.rejected.push(RejectedLine { number: position.line, reason })
+    return
+  }
+
+  if not parsed.when.covers(date) { return }
+  reading = Reading { kind: parsed.kind, millimetres: parsed.millimetres, position }
+  if not board.post(parsed.station, reading) { unused.in_no_basin.add(parsed.station) }
 }
