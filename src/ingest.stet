@@ -20,6 +20,11 @@ pub data Unused { rejected: List<RejectedLine> = [], in_no_basin: Set<StationId>
 pub data Outcome { basins: List<Summary>, unused: List<Unused> }
 
 pub fn read_catalog(path: Path) -> Catalog {
+  // A bad line is never skipped, since its stations would vanish from their basin.
+  claim if succeeds {
+    Catalog.add_line never failed and not result.basins.is_empty()
+  }
+
   var catalog = Catalog(), number = 0
   io.reader(path).each_line(line => {
     number += 1
@@ -40,6 +45,13 @@ pub fn read_networks(catalog: Catalog, date: Date, files: [cli.File]) -> Outcome
   claim before read_network(_, wanted, index, path) {
     wanted == date and 0 <= index < files.size and path == files[index].path()
   }
+
+  // The basins are only read once every file has been.
+  claim before Board.snapshot(_) {
+    every index in 0..files.size { read_network(file_index: index) returned _ }
+  }
+
+  claim if succeeds { last Board.snapshot returned seen and seen == result.basins }
 
   (board, basins) = set_up(catalog)
   with Basins = take basins {
