@@ -1,6 +1,6 @@
 // These tests run the real main on a simulated machine.
 import server/scenarios { CommandResult, run_command, start_command, write_file }
-import ./record { Kind }
+import ./model { Entry, Listing, Site, Word }
 
 const options = "--date 2027-04-01 --basins basins"
 
@@ -134,70 +134,51 @@ test "whatever fails, and in any order of tasks, the table is right or isn't pri
   })
 }
 
-// There are few stations, so that records often compete.
-type Site = a | b | c
-data Entry { site: Site, kind: Kind, is_for_another_day: Bool, millimetres: u8 }
-
-fn Entry.line(self) -> Text {
-  year = if @kind is :median { "" } else { "2027-" }
-  day = if @is_for_another_day { "04-02" } else { "04-01" }
-  "{@site.name} {@kind.name} {year}{day} {@millimetres} mm"
-}
-
-fn last_value(entries: [Entry], site: Site, kind: Kind) -> u8? {
-  entries.last_where(entry => {
-    entry.site == site and entry.kind == kind and not entry.is_for_another_day
-  })?.millimetres
-}
-
-// Returns the words of a basin's rows, worked out from all the files' entries in order.
-fn model_rows(name: Str, sites: [Site], entries: [Entry]) -> Text {
-  var current_sum = 0, median_sum = 0, counted = List<Text>(), left_out = List<Text>()
-  for site in sites {
-    current = last_value(entries, site, :correction) else last_value(entries, site, :current)
-    match (current, last_value(entries, site, :median)) {
-      (some(value), some(median)) => {
-        current_sum += value
-        median_sum += median
-        counted.push(site.name)
-      }
-      (some(_), none) => left_out.push("{site.name} (no median)")
-      (none, some(_)) => left_out.push("{site.name} (no current value)")
-      (none, none) => left_out.push("{site.name} (no current value or median)")
-    }
-  }
-
-  index = if median_sum == 0 {
-    "-"
-  } else {
-    rounds_up = 2 * (100 * current_sum % median_sum) >= median_sum
-    "{100 * current_sum / median_sum + if rounds_up { 1 } else { 0 }}%"
-  }
-
-  if counted.is_empty() { counted.push("-") }
-  if left_out.is_empty() { left_out.push("-") }
-  var rows = "{name} {index} {current_sum} {median_sum}"
-  for row in 0..sites.size {
-    rows += " {counted.get(row) else ""} {left_out.get(row) else ""}"
-  }
-
-  rows
-}
-
-test "the table matches a model that reads the files one by one" (networks: [List<Entry>; 3])
-    with scenarios {
-  entries = networks[0] + networks[1] + networks[2]
-  expected = [
-    "Basin Index Current mm Median mm Counted Left out",
-    model_rows("West", [:a, :b], entries),
-    model_rows("All", [:c, :b, :a], entries),
-  ].join(" ")
-
+// Compares the exit code and every byte of both outputs with the model's.
+fn expect_to_match_model(date: Date, listings: [Listing], networks: [List<Entry>], line_end: Str) {
+  names = List.filled_by(networks.size, model.network_name)
   with_tool(() => {
-    write_file("basins", "West = a b\nAll = c b a")
-    for index, network in networks { write_file("n{index}", network.map(Entry.line).join("\n")) }
-    result = run_command("{options} n0 n1 n2")
-    expect result.exit_code == 0 and result.stderr == ""
-    expect result.stdout.words().list() == expected.words().list()
+    write_file("basins", listings.map(Listing.line).join(line_end))
+    for index, network in networks {
+      write_file(names[index], network.map(entry => entry.line(date)).join(line_end.bytes))
+    }
+
+    expect run_command("--date {date} --basins basins {names.join(" ")}")
+      == model.expected_result(listings, networks)
   })
+}
+
+type Listings = List<Listing> where it.size > 0
+type Networks = List<List<Entry>> where 1 <= it.size <= 5
+
+test "any basins, date and lines give what the model does" (
+  date: Date,
+  listings: Listings,
+  networks: Networks,
+  has_crlf: Bool,
+) with scenarios {
+  expect_to_match_model(date, listings, networks, if has_crlf { "\r\n" } else { "\n" })
+}
+
+// These are all valid, and their amounts are small, so that they often compete and often tie.
+data Rival { site: Site, word: Word, is_for_another_day: Bool, millimetres: u8 }
+
+fn Rival.entry(self) -> Entry {
+  Entry {
+    site: @site,
+    word: @word,
+    millimetres: @millimetres,
+    twist: if @is_for_another_day { :other_day } else { none },
+  }
+}
+
+test "the table matches a model that reads the files one by one" (networks: [List<Rival>; 3])
+    with scenarios {
+  listings = [
+    Listing { region: :gila, sites: [:a, :capital_a] },
+    Listing { region: :salt, sites: [:course, :sensor, :capital_a, :a] },
+  ]
+
+  entries = networks.map(rivals => rivals.map(Rival.entry))
+  expect_to_match_model(Date { year: 2027, month: 4, day: 1 }, listings, entries, "\n")
 }

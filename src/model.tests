@@ -1,0 +1,182 @@
+// A slow, plain model of the whole command, which reads the files one by one. It calls none of the
+// program's code, so a slip there can't change both.
+import time { Date }
+import server/scenarios { CommandResult }
+
+// There are few stations and basins, so that records often compete and basins often overlap.
+pub table Site | id: Str {
+  a            | "a"
+  capital_a    | "A"
+  sensor       | "713:CO:SNTL"
+  course       | "05K14_s-2.b"
+}
+
+pub table Region | title: Str {
+  gila           | "Gila"
+  rio_grande     | "Upper Río Grande"
+  salt           | "Salt"
+}
+
+// A line of the basins file.
+pub data Listing { region: Region, sites: Sites }
+pub type Sites = List<Site> where it.size > 0
+
+pub type Word = current | correction | median
+
+// A line of a network's file. Unless it has a twist, it's a valid record for the date.
+pub data Entry { site: Site, word: Word, millimetres: Amount, twist: Twist? = none }
+pub type Amount = Int where 0 <= it
+
+pub type Twist =
+  | other_year
+  | other_month
+  | other_day
+  | comment
+  | blank
+  | not_utf8
+  | cut_short
+  | bad_station
+  | bad_kind
+  | bad_date
+  | bad_amount
+
+pub fn Listing.line(self) -> Text { "{@region.title} = {@sites.map(site => site.id).join(" ")}" }
+
+pub fn Entry.line(self, date: Date) -> List<u8> {
+  id = @site.id
+  word = @word.name
+  when = @when(date)
+  whole = "{id} {word} {when} {@millimetres} mm"
+  match @twist else return copy whole.bytes {
+    :other_year | :other_month | :other_day => copy whole.bytes
+    :comment => concat([" # ", whole])
+    :blank => concat([" \t"])
+    :not_utf8 => concat([[0xff], whole])
+    :cut_short => concat(["{id} {word} {when} {@millimetres / 10}"])
+    :bad_station => concat(["{id}, {word} {when} {@millimetres} mm"])
+    :bad_kind => concat(["{id} {word}s {when} {@millimetres} mm"])
+    :bad_date => concat(["{id} {word} {when}0 {@millimetres} mm"])
+    :bad_amount => concat(["{id} {word} {when} -{@millimetres} mm"])
+  }
+}
+
+fn Entry.when(self, date: Date) -> Text {
+  written = match @twist {
+    some(:other_year) => Date { ..date, year: (date.year + 400) % 10_000 }
+    some(:other_month) => date.plus_months(1) else date.plus_months(-1) else panic("no month")
+    some(:other_day) => date.plus_days(1) else date.plus_days(-1) else panic("no day")
+    else => date
+  }
+
+  if @word is :median { "{written}".last_bytes(5) } else { "{written}" }
+}
+
+// A median has no year, so it's the same in every one.
+fn Entry.is_used(self) -> Bool {
+  @twist is none or (@twist == :other_year and @word is :median)
+}
+
+fn Entry.complaint(self) -> Str? {
+  match try @twist {
+    :other_year | :other_month | :other_day | :comment | :blank => none
+    :not_utf8 => "the line isn't UTF-8"
+    :cut_short => "expected STATION KIND DATE AMOUNT mm"
+    :bad_station => "a station id has only letters, digits and : - _ ."
+    :bad_kind => "the kind must be current, correction or median"
+    :bad_date if @word is :median => "a median's day must be a real one, written MM-DD"
+    :bad_date => "the date must be a real one, written YYYY-MM-DD"
+    :bad_amount => "the amount must be a whole number of millimetres, from 0 to 2^63 - 1"
+  }
+}
+
+pub fn network_name(index: Int) -> Text { "n{index}" }
+
+pub fn expected_result(listings: [Listing], networks: [List<Entry>]) -> CommandResult {
+  entries = networks.flat_map(network => network)
+  var rows: List<List<Text>> = [
+    ["Basin", "Index", "Current mm", "Median mm", "Counted", "Left out"],
+  ]
+  for region in Set.of(listings.map(listing => listing.region)) {
+    sites = listings.filter(listing => listing.region == region).flat_map(listing => listing.sites)
+    rows += basin_rows(region.title, Set.of(sites).keys(), entries)
+  }
+
+  var stderr = ""
+  for index, network in networks { stderr += complaints(network_name(index), network, listings) }
+
+  exit_code = if entries.any(entry => entry.complaint() is not none) { 1 } else { 0 }
+  CommandResult { exit_code, stdout: lay_out(rows), stderr }
+}
+
+fn complaints(file: Str, entries: [Entry], listings: [Listing]) -> Text {
+  var text = "", strays = List<Text>()
+  for at, entry in entries {
+    if entry.complaint() is some(message) { text += "snowpack: {file}:{at + 1}: {message}\n" }
+    is_listed = listings.any(listing => listing.sites.has(entry.site))
+    if entry.is_used() and not is_listed { strays.push_unique(entry.site.id) }
+  }
+
+  if not strays.is_empty() {
+    text += "snowpack: {file}: in no basin: {strays.join(" ")}\n"
+  }
+
+  text
+}
+
+fn last_value(entries: [Entry], site: Site, word: Word) -> Amount? {
+  entries.last_where(
+    entry => entry.site == site and entry.word == word and entry.is_used()
+  )?.millimetres
+}
+
+fn basin_rows(name: Str, sites: [Site], entries: [Entry]) -> List<List<Text>> {
+  var current_sum: i128 = 0, median_sum: i128 = 0, counted = List<Text>(), left_out = List<Text>()
+  for site in sites {
+    current = last_value(entries, site, :correction) else last_value(entries, site, :current)
+    match (current, last_value(entries, site, :median)) {
+      (some(value), some(median)) => {
+        current_sum += value
+        median_sum += median
+        counted.push(site.id)
+      }
+      (some(_), none) => left_out.push("{site.id} (no median)")
+      (none, some(_)) => left_out.push("{site.id} (no current value)")
+      (none, none) => left_out.push("{site.id} (no current value or median)")
+    }
+  }
+
+  index = if median_sum == 0 {
+    "-"
+  } else {
+    rounds_up = 2 * (100 * current_sum % median_sum) >= median_sum
+    "{100 * current_sum / median_sum + if rounds_up { 1 } else { 0 }}%"
+  }
+
+  if counted.is_empty() { counted.push("-") }
+  if left_out.is_empty() { left_out.push("-") }
+  var rows: List<List<Text>> = [
+    [name, index, "{current_sum}", "{median_sum}", counted[0], left_out[0]],
+  ]
+  for row in 1..max(counted.size, left_out.size) {
+    rows.push(["", "", "", "", counted.get(row) else "", left_out.get(row) else ""])
+  }
+
+  rows
+}
+
+// The columns are two spaces apart, and the three that hold numbers are aligned right.
+fn lay_out(rows: [List<Text>]) -> Text {
+  var text = ""
+  for row in rows {
+    var line = ""
+    for column, cell in row {
+      width = rows.map(each => each[column].char_count()).max() else panic("there's a heading")
+      padding = " ".repeat(width - cell.char_count())
+      line += if 1 <= column <= 3 { "{padding}{cell}  " } else { "{cell}{padding}  " }
+    }
+
+    text += "{line.trim_end()}\n"
+  }
+
+  text
+}
