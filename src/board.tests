@@ -14,12 +14,14 @@ table Site | id: Str | digit: Int {
 type Amount = Int where 1 <= it <= 9
 data Post { site: Site, kind: Kind, amount: Amount }
 
-const members: [[Site; 2]; 2] = [[:north, :ridge], [:ridge, :south]]
+// The ridge is in all three basins, so that holding them two at a time isn't enough.
+const members: List<List<Site>> = [[:north, :ridge], [:ridge, :south], [:ridge]]
 
-fn two_basins() -> Catalog {
+fn three_basins() -> Catalog {
   var catalog = Catalog()
   catalog.add_line("Animas = N R") catch _ { panic("the line is valid") }
   catalog.add_line("Dolores = R S") catch _ { panic("the line is valid") }
+  catalog.add_line("Gila = R") catch _ { panic("the line is valid") }
   catalog
 }
 
@@ -39,13 +41,15 @@ fn sums_cover_the_same_stations(summary: Summary) -> Bool {
 }
 
 fn is_consistent(basins: [Summary]) -> Bool {
-  basins.all(sums_cover_the_same_stations)
-    and share_in(basins[0].current_sum, :ridge) == share_in(basins[1].current_sum, :ridge)
-    and share_in(basins[0].median_sum, :ridge) == share_in(basins[1].median_sum, :ridge)
+  basins.all(each => {
+    sums_cover_the_same_stations(each)
+      and share_in(each.current_sum, :ridge) == share_in(basins[0].current_sum, :ridge)
+      and share_in(each.median_sum, :ridge) == share_in(basins[0].median_sum, :ridge)
+  })
 }
 
 test "a station that's in no basin changes nothing" {
-  (board, basins) = set_up(two_basins())
+  (board, basins) = set_up(three_basins())
   with Basins = take basins {
     before = board.snapshot()
     position = Position { file: 0, line: 1 }
@@ -63,16 +67,16 @@ fn send_for_every_site(board: Board, kind: Kind) {
 }
 
 test "at every step, both sums cover the same stations, and the basins agree" {
-  (board, basins) = set_up(two_basins())
+  (board, basins) = set_up(three_basins())
   with Basins = take basins {
     // One task has the current values, one the corrections and one the medians.
     _ = sim.always(
-      () => is_consistent([Basins.summary(0), Basins.summary(1)]),
+      () => is_consistent([Basins.summary(0), Basins.summary(1), Basins.summary(2)]),
       () => simulate(only: [], () => cores.map(Kind.all, kind => send_for_every_site(board, kind))),
     )
 
     expect board.snapshot().map(each => (each.current_sum, each.median_sum))
-      == [(22, 33), (220, 330)]
+      == [(22, 33), (220, 330), (20, 30)]
   }
 }
 
@@ -139,7 +143,7 @@ test "ingests, corrections and looks match some sequential order" (scripts: [Ste
     :post(Post { site: :ridge, kind: :median, amount: 1 }),
   ]
 
-  (board, basins) = set_up(two_basins())
+  (board, basins) = set_up(three_basins())
   with Basins = take basins {
     var calls: List<Calls> = [run_script(board, 0, opening)]
     calls += cores.map([1, 2, 3], file => run_script(board, file, scripts[file - 1]))
