@@ -15,6 +15,32 @@ pub fn format(basins: [Summary]) -> Text {
 
 // The stations run down the page, so that a large basin doesn't make the table wide.
 fn rows_for(basin: Summary) -> List<List<Text>> {
+  claim result.size == max(basin.counted.size, basin.left_out.size)
+  claim every row in result { row.size == headings.size }
+
+  // The first row has the basin's own figures, each under its heading.
+  claim if result.first() is some(row) {
+    row[0] == basin.name
+      and row[2] == "{basin.current_sum}"
+      and row[3] == "{basin.median_sum}"
+      and match percent.of_median(basin.current_sum, basin.median_sum) {
+        some(whole) => row[1] == "{whole}%"
+        none => row[1] == "-"
+      }
+  }
+
+  // Each station is in its own column, and nothing else is there but a dash for an empty list.
+  claim every at, row in result {
+    row[4] == (basin.counted.get(at) else if at == 0 { "-" } else { "" })
+  }
+
+  claim every at, row in result {
+    match basin.left_out.get(at) {
+      some(each) => row[5] == "{each.id} ({each.lack.message})"
+      none => row[5] == if at == 0 { "-" } else { "" }
+    }
+  }
+
   index =
     percent.of_median(basin.current_sum, basin.median_sum).map(whole => "{whole}%") else absent
   left_out = basin.left_out.map(each => "{each.id} ({each.lack.message})")
