@@ -164,11 +164,6 @@ proof fn cut_keeps_earlier_words(line: [u8], size: Int) {
   start = line[..size].word_start(0)
   if start < size {
     end = line[..size].word_end(start + 1)
-    prove line.word_start(0) == start
-    if end < size {
-      prove line.word_end(start + 1) == end
-      cut_keeps_earlier_words(line[end..], size - end)
-      prove line[end..][..size - end] == line[..size][end..]
-    }
+    if end < size { cut_keeps_earlier_words(line[end..], size - end) }
   }
 }
