@@ -14,8 +14,11 @@
 5. The index is the nearest whole percentage, with a half rounded up. It's absent exactly when the median sum is zero.
 6. A line gives a whole record or is rejected. A line that was cut short never passes for a smaller value.
 7. Every station of a basin is shown once, as counted or as left out.
+8. A record is used exactly when it's for the date, and then it reaches each of its station's basins, and no other.
+9. A station that's left out is shown as lacking just the values that it doesn't have.
 
 ## Other rules
+- A line ends with LF or CR LF. A CR on its own is only a space, so a file that ends its lines that way is one line, and is ignored whole if it begins with `#`.
 - A station id means the same station in every network, and capitals matter.
 - Stations that have a record for the date but are in no basin are named on standard error, since that's how a mistyped id shows. They don't change the exit code.
 - A bad line is reported even if it's for another day or for a station that's in no basin.
