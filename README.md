@@ -51,7 +51,7 @@ The proofs take one function at a time, and say nothing of a run that panics. Th
 Only tested:
 - That nobody sees a record half applied, and that concurrent records and corrections act as if they came one at a time. These run under many simulated orders of tasks, with a station that's in three basins.
 - The joins between the proved parts: passing on the options and each file's lines, installing the basins at the places that records are sent to, and joining their rows into the printed table.
-- The order of a basin's stations, which reason is given for a rejected line, the stations that are named as in no basin, the wording of every message, and the exit codes.
+- The order of a basin's stations, which reason is given for a rejected line, the stations that are named as in no basin, the wording of messages, and the exit codes.
 
 For those last two groups, the command's exit code and every byte of its output are compared with a simple model's, on generated basins files, dates and networks that have bad lines too. Wrong options, a wrong basins file and failures to read or write are tried by fixed cases and simulated faults.
 
