@@ -65,6 +65,21 @@ test "a correction reaches each of its basins, wherever its file is named" with 
   })
 }
 
+test "a comment that ends with a lone CR doesn't hide the correction after it" with scenarios {
+  with_tool(() => {
+    write_file("late", "# Late\rB correction 2027-04-01 400 mm\r")
+    expect run_command("{options} courses sensors late")
+      == CommandResult { stdout: corrected_table }
+  })
+}
+
+test "a comment that ends with a lone CR doesn't hide a basin's stations" with scenarios {
+  with_tool(() => {
+    write_file("basins", "Animas = A\nDolores = B D\n# Added\rAnimas = B C\r")
+    expect run_command("{options} courses sensors") == CommandResult { stdout: usual_table }
+  })
+}
+
 test "rejected lines are reported and change nothing, and the rest are used" with scenarios {
   with_tool(() => {
     write_file(
