@@ -149,13 +149,32 @@ test "whatever fails, and in any order of tasks, the table is right or isn't pri
   })
 }
 
+table LineEnd | text: Str {
+  lf          | "\n"
+  cr_lf       | "\r\n"
+  cr          | "\r"
+}
+
+type LineEnds = List<LineEnd> where it.size > 0
+
+// Takes the line ends in turn, since a file that was pieced together may mix them.
+fn join_lines(lines: [List<u8>], ends: LineEnds) -> List<u8> {
+  var file = List<u8>()
+  for at, line in lines {
+    if at > 0 { file.extend(ends[(at - 1) % ends.size].text) }
+    file.extend(line)
+  }
+
+  file
+}
+
 // Compares the exit code and every byte of both outputs with the model's.
-fn expect_to_match_model(date: Date, listings: [Listing], networks: [List<Entry>], line_end: Str) {
+fn expect_to_match_model(date: Date, listings: [Listing], networks: [List<Entry>], ends: LineEnds) {
   names = List.filled_by(networks.size, model.network_name)
   with_tool(() => {
-    write_file("basins", listings.map(Listing.line).join(line_end))
+    write_file("basins", join_lines(listings.map(listing => listing.line().into_bytes()), ends))
     for index, network in networks {
-      write_file(names[index], network.map(entry => entry.line(date)).join(line_end.bytes))
+      write_file(names[index], join_lines(network.map(entry => entry.line(date)), ends))
     }
 
     expect run_command("--date {date} --basins basins {names.join(" ")}")
@@ -170,9 +189,9 @@ test "any basins, date and lines give what the model does" (
   date: Date,
   listings: Listings,
   networks: Networks,
-  has_crlf: Bool,
+  ends: LineEnds,
 ) with scenarios {
-  expect_to_match_model(date, listings, networks, if has_crlf { "\r\n" } else { "\n" })
+  expect_to_match_model(date, listings, networks, ends)
 }
 
 // These are all valid, and their amounts are small, so that they often compete and often tie.
@@ -195,5 +214,5 @@ test "the table matches a model that reads the files one by one" (networks: [Lis
   ]
 
   entries = networks.map(rivals => rivals.map(Rival.entry))
-  expect_to_match_model(Date { year: 2027, month: 4, day: 1 }, listings, entries, "\n")
+  expect_to_match_model(Date { year: 2027, month: 4, day: 1 }, listings, entries, [:lf])
 }
