@@ -18,7 +18,7 @@
 9. A station that's left out is shown as lacking just the values that it doesn't have.
 
 ## Other rules
-- A line ends with LF or CR LF. A CR on its own is only a space, so a file that ends its lines that way is one line, and is ignored whole if it begins with `#`.
+- A line ends with LF, CR LF or CR, and a file may mix them.
 - A station id means the same station in every network, and capitals matter.
 - Stations that have a record for the date but are in no basin are named on standard error, since that's how a mistyped id shows. They don't change the exit code.
 - A bad line is reported even if it's for another day or for a station that's in no basin.
