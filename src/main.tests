@@ -80,6 +80,13 @@ test "a comment that ends with a lone CR doesn't hide a basin's stations" with s
   })
 }
 
+test "a byte-order mark where two basins files were joined doesn't split a basin" with scenarios {
+  with_tool(() => {
+    write_file("basins", "\u{feff}Animas = A\nDolores = B D\n" + "\u{feff}Animas = B C\n")
+    expect run_command("{options} courses sensors") == CommandResult { stdout: usual_table }
+  })
+}
+
 test "rejected lines are reported and change nothing, and the rest are used" with scenarios {
   with_tool(() => {
     write_file(
