@@ -18,8 +18,32 @@ pub table Region | title: Str {
 }
 
 // A line of the basins file.
-pub data Listing { region: Region, sites: Sites }
+pub data Listing { region: Region, sites: Sites, disguises: List<Disguise> = [] }
 pub type Sites = List<Site> where it.size > 0
+
+// Another way to write a basin's name, which a person would read as the same.
+pub type Disguise =
+  | prefix(Unseen)
+  | suffix(Unseen)
+  | after_word(Unseen)
+  | in_word(Mark)
+  | split_accent
+
+pub type Unseen = space(Space) | mark(Mark)
+
+pub table Space | text: Str {
+  plain         | " "
+  tab           | "\t"
+  no_break      | "\u{a0}"
+  ideographic   | "\u{3000}"
+}
+
+pub table Mark  | text: Str {
+  byte_order    | "\u{feff}"
+  zero_width    | "\u{200b}"
+  left_to_right | "\u{200e}"
+  soft_hyphen   | "\u{ad}"
+}
 
 pub type Word = current | correction | median
 
@@ -40,7 +64,28 @@ pub type Twist =
   | bad_date
   | bad_amount
 
-pub fn Listing.line(self) -> Text { "{@region.title} = {@sites.map(site => site.id).join(" ")}" }
+pub fn Listing.line(self) -> Text {
+  var name: Text = @region.title
+  for disguise in @disguises { name = disguise.apply(name) }
+  "{name} = {@sites.map(site => site.id).join(" ")}"
+}
+
+fn Disguise.apply(self, name: Str) -> Text {
+  match self {
+    :prefix(unseen) => "{unseen.text()}{name}"
+    :suffix(unseen) => "{name}{unseen.text()}"
+    :after_word(unseen) => name.replace("Upper", "Upper{unseen.text()}")
+    :in_word(mark) => name.replace("i", "i{mark.text}")
+    :split_accent => name.replace("í", "i\u{301}")
+  }
+}
+
+fn Unseen.text(self) -> Str {
+  match self {
+    :space(space) => space.text
+    :mark(mark) => mark.text
+  }
+}
 
 pub fn Entry.line(self, date: Date) -> List<u8> {
   id = @site.id
