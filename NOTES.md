@@ -26,4 +26,5 @@
 - A correction counts even if there was no earlier value. To change a median, write a later one.
 - February 29 needs its own median.
 - Basins and their stations are shown in the basins file's order. A basin may take several lines there, and a station that it lists twice counts once.
+- A basin's name is compared and shown without invisible characters, with one plain space between its words, and with its accents composed (NFC). Capitals and accents matter. It can't begin with `#`.
 - As many files are read at once as there are cores.

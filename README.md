@@ -39,7 +39,7 @@ Records for other days aren't used. A correction replaces the current value, whi
 Proved:
 - **A line of a network's file** is accepted exactly when it has the five fields above, each of them valid. The record then has the station, kind, date and amount that were written. A valid line that was cut short never passes for a different record.
 - **A record is used** exactly when it has the date that was asked for, or that date's month and day if it's a median. A line is listed as rejected exactly when it isn't a record, a comment or blank.
-- **A line of the basins file** adds its stations to its basin, and changes no other. A bad line is never skipped.
+- **A line of the basins file** adds its stations to its basin, and changes no other. A bad line is never skipped. Which spellings are the same basin's name is only tested.
 - **A record that's used is sent** once to the place of each basin that lists its station, and to no other. Those basins are made with just the stations that were listed for them, and the table's figures are read only after every file has been.
 - **After any number of records,** a station holds its last correction, or else its last value, and its last median. "Last" goes by file and line, so the order of arrival makes no difference. A value is replaced, and never added to.
 - **A basin's two sums** are over exactly the stations that have both values, each taken once. Those are the stations that it lists as counted. It lists every other one as left out, for just the values that it lacks.

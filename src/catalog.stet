@@ -1,6 +1,7 @@
 // Which stations are in which basins. The basins file has lines such as:
 //
 //     Upper Animas = 05K14S 713:CO:SNTL
+import unicode
 import ./record { StationId }
 
 pub type Catalog {
@@ -47,9 +48,9 @@ pub fn Catalog.add_line(edit self, line: [u8]) {
   if record.is_blank_or_comment(line) { return }
   text = line.utf8() else fail Problem.not_utf8
   (before, some(after)) = text.cut('=') else fail Problem.bad_layout
-  name = before.trim()
+  name = as_seen(before)
   ids = after.words().list()
-  if name.is_empty() or ids.is_empty() { fail Problem.bad_layout }
+  if name.is_empty() or name.starts_with("#") or ids.is_empty() { fail Problem.bad_layout }
   if not ids.all(id => record.is_station_id(id)) { fail Problem.bad_station }
 
   edit members = @basins.get_or_insert(name, [])
@@ -59,6 +60,17 @@ pub fn Catalog.add_line(edit self, line: [u8]) {
 
     members.push(id)
   }
+}
+
+// Returns the name as a person reads it, so that a difference which nobody can see doesn't split a
+// basin in two.
+fn as_seen(name: Str) -> Text {
+  var visible = ""
+  for char in name.chars {
+    if not unicode.is_default_ignorable(char) { visible.push_char(char) }
+  }
+
+  unicode.nfc(unicode.words(visible).join(" "))
 }
 
 // Returns the places of each station's basins, where the first basin's place is 0.
@@ -106,9 +118,10 @@ spec fn times_listed(places: Map<StationId, List<Int>>, id: StationId, place: In
 spec fn is_entry(line: [u8]) -> Bool {
   is_utf8(line)
     and name_in(line).size > 0
+    and not name_in(line).starts_with("#")
     and ids_in(line).size > 0
     and every id in ids_in(line) { record.is_id(id) }
 }
 
-spec fn name_in(line: [u8]) -> [u8] { line.cut('=').0.trim() }
+spec fn name_in(line: [u8]) -> Text { as_seen((line.utf8() else "").cut('=').0) }
 spec fn ids_in(line: [u8]) -> List<List<u8>> { (line.cut('=').1 else []).word_list() }
