@@ -124,6 +124,16 @@ test "there's no table if a file is missing, or the basins file is wrong" with s
   })
 }
 
+test "a lone dash isn't a station, since the table uses it for no stations" with scenarios {
+  with_tool(() => {
+    write_file("basins", "Gila = -")
+    write_file("unnamed", "- current 2027-04-01 50 mm\n- median 04-01 100 mm")
+    result = run_command("{options} unnamed")
+    expect result.stdout == "" and result.exit_code == 2
+    expect result.stderr.starts_with("snowpack: basins:1: a station id ")
+  })
+}
+
 test "the command needs a real date, the basins and a network" with scenarios {
   arguments = each(options, "--basins basins courses", "--date 2027-02-29 --basins basins courses")
   with_tool(() => {
