@@ -41,6 +41,9 @@ fn rows_for(basin: Summary) -> List<List<Text>> {
     }
   }
 
+  // A station that was counted can't be mistaken for the dash that says none was.
+  claim if result.first() is some(row) { (row[4] == absent) == basin.counted.is_empty() }
+
   index =
     percent.of_median(basin.current_sum, basin.median_sum).map(whole => "{whole}%") else absent
   left_out = basin.left_out.map(each => "{each.id} ({each.lack.message})")
