@@ -15,7 +15,7 @@ A station counts only if it has both a current value and a median. The index is 
 
 ## The files
 
-The basins file lists each basin's stations. A station may be in several basins. Its id is made of ASCII letters, digits and `: - _ .`
+The basins file lists each basin's stations. A station may be in several basins. Its id is made of ASCII letters, digits and `: - _ .`, and isn't a lone `-`.
 
     Dolores = 713:CO:SNTL 08M07
 

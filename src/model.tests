@@ -126,7 +126,7 @@ fn Entry.complaint(self) -> Str? {
     :other_year | :other_month | :other_day | :comment | :blank => none
     :not_utf8 => "the line isn't UTF-8"
     :cut_short => "expected STATION KIND DATE AMOUNT mm"
-    :bad_station => "a station id has only letters, digits and : - _ ."
+    :bad_station => "a station id isn't a lone -, and has only letters, digits and : - _ ."
     :bad_kind => "the kind must be current, correction or median"
     :bad_date if @word is :median => "a median's day must be a real one, written MM-DD"
     :bad_date => "the date must be a real one, written YYYY-MM-DD"

@@ -20,7 +20,7 @@ pub data Record { station: StationId, kind: Kind, when: When, millimetres: Milli
 pub table Rejection | message: Str {
   not_utf8          | "the line isn't UTF-8"
   bad_layout        | "expected STATION KIND DATE AMOUNT mm"
-  bad_station       | "a station id has only letters, digits and : - _ ."
+  bad_station       | "a station id isn't a lone -, and has only letters, digits and : - _ ."
   bad_kind          | "the kind must be current, correction or median"
   bad_date          | "the date must be a real one, written YYYY-MM-DD"
   bad_day           | "a median's day must be a real one, written MM-DD"
@@ -30,7 +30,8 @@ pub table Rejection | message: Str {
 pub fn is_station_id(word: Str) -> Bool {
   claim result == is_id(word)
 
-  word.size > 0 and word.bytes.all(byte => id_bytes.has(byte))
+  // In the table, a lone dash stands for no stations.
+  word.size > 0 and word != "-" and word.bytes.all(byte => id_bytes.has(byte))
 }
 
 pub fn is_blank_or_comment(line: [u8]) -> Bool {
@@ -120,7 +121,7 @@ spec fn most_days_in(month: Int) -> Int {
 }
 
 pub spec fn is_id(word: [u8]) -> Bool {
-  word.size > 0 and every byte in word {
+  word.size > 0 and word != "-" and every byte in word {
     byte is 'a'..='z' | 'A'..='Z' | '0'..='9' | ':' | '-' | '_' | '.'
   }
 }

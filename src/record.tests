@@ -12,7 +12,7 @@ test "each kind of record is read" {
 test "a rejection says which part is wrong" {
   expect parse([0xff]) fails :not_utf8
   expect parse("A current 2027-04-01 {each("412", "16 in", "412 mm estimated")}") fails :bad_layout
-  expect parse("A, current 2027-04-01 412 mm") fails :bad_station
+  expect parse("{each("A,", "-")} current 2027-04-01 412 mm") fails :bad_station
   expect parse("A depth 2027-04-01 412 mm") fails :bad_kind
   expect parse("A current {each("04-01", "2027-02-29", "2027-4-1")} 412 mm") fails :bad_date
   expect parse("A median {each("2027-04-01", "02-30", "4-1")} 412 mm") fails :bad_day
