@@ -20,7 +20,8 @@ fn rows_for(basin: Summary) -> List<List<Text>> {
 
   // The first row has the basin's own figures, each under its heading.
   claim if result.first() is some(row) {
-    row[0] == basin.name
+    headings[..4] == ["Basin", "Index", "Current mm", "Median mm"]
+      and row[0] == basin.name
       and row[2] == "{basin.current_sum}"
       and row[3] == "{basin.median_sum}"
       and match percent.of_median(basin.current_sum, basin.median_sum) {
@@ -29,13 +30,17 @@ fn rows_for(basin: Summary) -> List<List<Text>> {
       }
   }
 
+  // The other rows have no figures, which could pass for a station's own.
+  claim every at in 1..result.size { result[at][..4] == ["", "", "", ""] }
+
   // Each station is in its own column, and nothing else is there but a dash for an empty list.
   claim every at, row in result {
-    row[4] == (basin.counted.get(at) else if at == 0 { "-" } else { "" })
+    headings[4] == "Counted"
+      and row[4] == (basin.counted.get(at) else if at == 0 { "-" } else { "" })
   }
 
   claim every at, row in result {
-    match basin.left_out.get(at) {
+    headings[5] == "Left out" and match basin.left_out.get(at) {
       some(each) => row[5] == "{each.id} ({each.lack.message})"
       none => row[5] == if at == 0 { "-" } else { "" }
     }
