@@ -5,6 +5,8 @@
 - **Which value is "earlier", when the files are read together?** Going by arrival would let the same files give different answers. So a correction beats an ordinary value wherever each is written. Between two of a kind, the later line wins, and files count in the order in which they're named.
 - **How near the date must a value be?** Only a value for that very day counts. A snow course that was measured two days early is left out, and shown as having no current value.
 - **Can a correction withdraw a value?** Not here, since the spec has every record give millimetres.
+- **Must every file be read at the same time?** Here as many are read at once as there are cores, so with one core they're read in turn. The table is the same. But if more networks than that are named pipes, and their writer fills a later one first, the run waits forever. The alternative is to open every file at once, which the limit on open files would then cap.
+- **Should a repeated `--date` or `--basins` be refused?** Here the last one is used, so `--basins north --basins south` shows only the southern basins.
 
 ## Rules that must always hold
 1. A station is in a basin's current sum exactly when it's in its median sum, which is when it has both values.
@@ -18,7 +20,7 @@
 9. A station that's left out is shown as lacking just the values that it doesn't have.
 
 ## Other rules
-- A line ends with LF, CR LF or CR, and a file may mix them.
+- A line ends with LF, CR LF or CR, and a file may mix them. A byte-order mark is skipped at the start of a file. Further down a network's file, its line is rejected.
 - A station id means the same station in every network, and capitals matter.
 - Stations that have a record for the date but are in no basin are named on standard error, since that's how a mistyped id shows. They don't change the exit code.
 - A bad line is reported even if it's for another day or for a station that's in no basin.
@@ -27,4 +29,3 @@
 - February 29 needs its own median.
 - Basins and their stations are shown in the basins file's order. A basin may take several lines there, and a station that it lists twice counts once.
 - A basin's name is compared and shown without invisible characters, with one plain space between its words, and with its accents composed (NFC). Capitals and accents matter. It can't begin with `#`.
-- As many files are read at once as there are cores.

@@ -39,20 +39,21 @@ Records for other days aren't used. A correction replaces the current value, whi
 Proved:
 - **A line of a network's file** is accepted exactly when it has the five fields above, each of them valid. The record then has the station, kind, date and amount that were written. A valid line that was cut short never passes for a different record.
 - **A record is used** exactly when it has the date that was asked for, or that date's month and day if it's a median. A line is listed as rejected exactly when it isn't a record, a comment or blank.
-- **A line of the basins file** adds its stations to its basin, and changes no other. A bad line is never skipped. Which spellings are the same basin's name is only tested.
+- **A line of the basins file** adds its stations to its basin, and changes no other. A bad line is refused, and reading the file then fails. Which spellings are the same basin's name is only tested.
 - **A record that's used is sent** once to the place of each basin that lists its station, and to no other. Those basins are made with just the stations that were listed for them, and the table's figures are read only after every file has been.
 - **After any number of records,** a station holds its last correction, or else its last value, and its last median. "Last" goes by file and line, so the order of arrival makes no difference. A value is replaced, and never added to.
 - **A basin's two sums** are over exactly the stations that have both values, each taken once. Those are the stations that it lists as counted. It lists every other one as left out, for just the values that it lacks.
 - **The index** is the nearest whole percentage, with a half rounded up, and is absent exactly when the median sum is zero.
-- **A basin's rows** have its index, its sums and its two lists of stations, each in its own column.
+- **A basin's rows** have its index, its sums and its two lists of stations, each under its own heading. The Counted column has a dash only if no station was counted.
 
-The proofs take one function at a time, and say nothing of a run that panics. The compiler also checks that the basins are only reached through the two functions that hold their locks.
+The proofs take one function at a time, and say nothing of a run that panics. The compiler also checks that the basins are only reached through two functions. That those hold the locks for the whole step is only tested.
 
 Only tested:
 - That nobody sees a record half applied, and that concurrent records and corrections act as if they came one at a time. These run under many simulated orders of tasks, with a station that's in three basins.
-- The joins between the proved parts: passing on the options and each file's lines, installing the basins at the places that records are sent to, and joining their rows into the printed table.
+- That the networks are read at the same time, which is tried with two named pipes.
+- The joins between the proved parts: passing on the options, splitting each file into lines and passing on every one, installing the basins at the places that records are sent to, and joining their rows into the printed table.
 - The order of a basin's stations, which reason is given for a rejected line, the stations that are named as in no basin, the wording of messages, and the exit codes.
 
-For those last two groups, the command's exit code and every byte of its output are compared with a simple model's, on generated basins files, dates and networks that have bad lines too. Wrong options, a wrong basins file and failures to read or write are tried by fixed cases and simulated faults.
+For those last two groups, the command's exit code and every byte of its output are compared with a simple model's, on generated basins files, dates and networks, which have bad lines, mixed line ends and look-alike basin names too. Wrong options, a wrong basins file and failures to read or write are tried by fixed cases and simulated faults.
 
 Checked at run time: that a basin is only given its own stations' records, and that its sums fit in their 128-bit integers.

@@ -43,7 +43,7 @@ pub fn read_catalog(path: Path) -> Catalog {
   catalog
 }
 
-// Reads the files together, with a task for each.
+// Reads the files together, as many at once as there are cores.
 pub fn read_networks(catalog: Catalog, date: Date, files: [cli.File]) -> Outcome {
   // There's one board and one list of basins, so they can't come from different catalogs.
   claim set_up.calls.size == 1
