@@ -44,7 +44,7 @@ Proved:
 - **After any number of records,** a station holds its last correction, or else its last value, and its last median. "Last" goes by file and line, so the order of arrival makes no difference. A value is replaced, and never added to.
 - **A basin's two sums** are over exactly the stations that have both values, each taken once. Those are the stations that it lists as counted. It lists every other one as left out, for just the values that it lacks.
 - **The index** is the nearest whole percentage, with a half rounded up, and is absent exactly when the median sum is zero.
-- **A basin's rows** have its index, its sums and its two lists of stations, each under its own heading. The Counted column has a dash only if no station was counted.
+- **A basin's rows** have its index, its sums and its two lists of stations, each under its own heading. The Counted column has a lone dash only if no station was counted.
 
 The proofs take one function at a time, and say nothing of a run that panics. The compiler also checks that the basins are only reached through two functions. That those hold the locks for the whole step is only tested.
 
