@@ -142,6 +142,43 @@ test "the command needs a real date, the basins and a network" with scenarios {
   })
 }
 
+// March and April differ here, as do the north and the south, so it shows which was used.
+fn with_two_months(scene: fn()) {
+  with_tool(() => {
+    write_file("north", "Animas = A\n")
+    write_file("south", "Gila = B\n")
+    write_file("basins", "Animas = A\nGila = B\n")
+    write_file(
+      "records",
+      """
+        A median 04-01 400 mm
+        A current 2027-04-01 410 mm
+        A median 03-01 300 mm
+        A current 2027-03-01 150 mm
+        B median 04-01 100 mm
+        B current 2027-04-01 50 mm
+
+        """,
+    )
+    scene()
+  })
+}
+
+test "an option that's given more than once is refused by name" with scenarios {
+  (option, arguments) = each(
+    ("--basins", "--date 2027-04-01 --basins north --basins south records"),
+    ("--basins", "--basins basins records --date 2027-04-01 --basins=basins"),
+    ("--basins", "--basins=north --basins=south --basins=basins --date 2027-04-01 records"),
+    ("--date", "--date 2027-04-01 --date 2027-03-01 --basins basins records"),
+    ("--date", "--date=2027-04-01 --basins basins records --date 2027-04-01"),
+    ("--date", "--date 2027-02-30 --date 2027-04-01 --basins basins records"),
+    ("--date", "records --date=2027-04-01 records --date=2027-02-30 records --basins basins"),
+  )
+  with_two_months(() => {
+    expect run_command(arguments) == refusal("{option} was given twice (see --help)")
+  })
+}
+
 test "a table that can't be written is reported" with scenarios {
   with_tool(() => {
     process = start_command("{options} courses")
