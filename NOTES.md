@@ -6,7 +6,6 @@
 - **How near the date must a value be?** Only a value for that very day counts. A snow course that was measured two days early is left out, and shown as having no current value.
 - **Can a correction withdraw a value?** Not here, since the spec has every record give millimetres.
 - **Must every file be read at the same time?** Here as many are read at once as there are cores, so with one core they're read in turn. The table is the same. But if more networks than that are named pipes, and their writer fills a later one first, the run waits forever. The alternative is to open every file at once, which the limit on open files would then cap.
-- **Should a repeated `--date` or `--basins` be refused?** Here the last one is used, so `--basins north --basins south` shows only the southern basins.
 
 ## Rules that must always hold
 1. A station is in a basin's current sum exactly when it's in its median sum, which is when it has both values.
@@ -18,8 +17,10 @@
 7. Every station of a basin is shown once, as counted or as left out.
 8. A record is used exactly when it's for the date, and then it reaches each of its station's basins, and no other.
 9. A station that's left out is shown as lacking just the values that it doesn't have.
+10. A table is never printed when an option was given more than once.
 
 ## Other rules
+- Only one mistake in the command line is reported, so if both options are repeated, just the first repeat is named. Nothing after `--help` is read, so a repeat there, even of `--help`, gives the help and exit code 0.
 - A line ends with LF, CR LF or CR, and a file may mix them. A byte-order mark is skipped at the start of a file. Further down a network's file, its line is rejected.
 - A station id means the same station in every network, and capitals matter.
 - Stations that have a record for the date but are in no basin are named on standard error, since that's how a mistyped id shows. They don't change the exit code.

@@ -13,6 +13,8 @@ Build it with `stet build`, and try it on the made-up files in example/:
 
 A station counts only if it has both a current value and a median. The index is rounded half up, and is `-` if the median sum is zero.
 
+`--date` and `--basins` may come in any order, before or after the networks' files. An option that's given more than once is refused, even with the same value. A network's file may be named more than once, and counts at each place where it's named.
+
 ## The files
 
 The basins file lists each basin's stations. A station may be in several basins. Its id is made of ASCII letters, digits and `: - _ .`, and isn't a lone `-`.
@@ -31,7 +33,7 @@ Records for other days aren't used. A correction replaces the current value, whi
 |-|-|
 | 0 | The table was printed. |
 | 1 | The table was printed without some rejected lines, which are listed on standard error. |
-| 2 | There's no table, because an option or the basins file is wrong, or a file couldn't be read. |
+| 2 | There's no table, because an option is wrong or repeated, the basins file is wrong, or a file couldn't be read. |
 | 3 | The table couldn't be written. |
 
 ## What's proved, and what's tested
@@ -50,10 +52,11 @@ The proofs take one function at a time, and say nothing of a run that panics. Th
 
 Only tested:
 - That nobody sees a record half applied, and that concurrent records and corrections act as if they came one at a time. These run under many simulated orders of tasks, with a station that's in three basins.
+- That no table is printed when an option is repeated.
 - That the networks are read at the same time, which is tried with two named pipes.
 - The joins between the proved parts: passing on the options, splitting each file into lines and passing on every one, installing the basins at the places that records are sent to, and joining their rows into the printed table.
 - The order of a basin's stations, which reason is given for a rejected line, the stations that are named as in no basin, the wording of messages, and the exit codes.
 
-For those last two groups, the command's exit code and every byte of its output are compared with a simple model's, on generated basins files, dates and networks, which have bad lines, mixed line ends and look-alike basin names too. Wrong options, a wrong basins file and failures to read or write are tried by fixed cases and simulated faults.
+For those last two groups, the command's exit code and every byte of its output are compared with a simple model's, on generated basins files, dates and networks, which have bad lines, mixed line ends and look-alike basin names too. Wrong or repeated options, a wrong basins file and failures to read or write are tried by fixed cases and simulated faults.
 
 Checked at run time: that a basin is only given its own stations' records, and that its sums fit in their 128-bit integers.

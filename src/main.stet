@@ -52,7 +52,7 @@ fn report_unused(file_name: Str, unused: Unused) {
 }
 
 fn main() -> u8 {
-  options = cli.read<Options>("snowpack") catch e { return cli.report(e) }
+  options = cli.read<Options>("snowpack", reject_repeats: true) catch e { return cli.report(e) }
   run(options) catch failure {
     basins_file = options.basins.text()
     complain(match failure {

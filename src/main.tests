@@ -179,6 +179,34 @@ test "an option that's given more than once is refused by name" with scenarios {
   })
 }
 
+test "options may come in any order among the networks' files" with scenarios {
+  with_two_months(() => {
+    write_file("late", "A current 2027-04-01 200 mm\n")
+    expect run_command("records --basins=basins late --date=2027-04-01") == CommandResult {
+      stdout: """
+        Basin   Index  Current mm  Median mm  Counted  Left out
+        Animas    50%         200        400  A        -
+        Gila      50%          50        100  B        -
+
+        """,
+    }
+  })
+}
+
+test "a network's file that's named twice counts at each place" with scenarios {
+  with_two_months(() => {
+    write_file("late", "A current 2027-04-01 200 mm\n")
+    expect run_command("{options} records late records") == CommandResult {
+      stdout: """
+        Basin   Index  Current mm  Median mm  Counted  Left out
+        Animas   103%         410        400  A        -
+        Gila      50%          50        100  B        -
+
+        """,
+    }
+  })
+}
+
 test "a table that can't be written is reported" with scenarios {
   with_tool(() => {
     process = start_command("{options} courses")
