@@ -5,7 +5,6 @@
 - **Which value is "earlier", when the files are read together?** Going by arrival would let the same files give different answers. So a correction beats an ordinary value wherever each is written. Between two of a kind, the later line wins, and files count in the order in which they're named.
 - **How near the date must a value be?** Only a value for that very day counts. A snow course that was measured two days early is left out, and shown as having no current value.
 - **Can a correction withdraw a value?** Not here, since the spec has every record give millimetres.
-- **Must every file be read at the same time?** Here as many are read at once as there are cores, so with one core they're read in turn. The table is the same. But if more networks than that are named pipes, and their writer fills a later one first, the run waits forever. The alternative is to open every file at once, which the limit on open files would then cap.
 
 ## Rules that must always hold
 1. A station is in a basin's current sum exactly when it's in its median sum, which is when it has both values.

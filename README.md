@@ -29,6 +29,8 @@ A network's file has one record on each line, in whole millimetres of water. A m
 
 Records for other days aren't used. A correction replaces the current value, whichever file it's in. Between two records of one kind, the later line wins, or the one in the file that's named later. Both sorts of file may have blank lines, and lines that begin with `#`.
 
+The basins file is read first, and then as many networks' files at once as there are cores. So named pipes that are all filled by one writer should be filled in the order in which they're named, or the run may wait forever. If the basins file is one of them, fill it before the rest.
+
 | Exit code | Meaning |
 |-|-|
 | 0 | The table was printed. |
@@ -53,7 +55,7 @@ The proofs take one function at a time, and say nothing of a run that panics. Th
 Only tested:
 - That nobody sees a record half applied, and that concurrent records and corrections act as if they came one at a time. These run under many simulated orders of tasks, with a station that's in three basins.
 - That no table is printed when an option is repeated.
-- That the networks are read at the same time, which is tried with two named pipes.
+- That the networks are read at the same time, which is tried with two named pipes, and that a run with more pipes than cores finishes if they're filled in order.
 - The joins between the proved parts: passing on the options, splitting each file into lines and passing on every one, installing the basins at the places that records are sent to, and joining their rows into the printed table.
 - The order of a basin's stations, which reason is given for a rejected line, the stations that are named as in no basin, the wording of messages, and the exit codes.
 
