@@ -1,11 +1,5 @@
 # Notes
 
-## Open questions about the spec
-- **What do the networks' files look like?** The spec says only "a plain text format". Here every network uses the same one, and it carries the medians too. A second file says which stations are in which basin.
-- **Which value is "earlier", when the files are read together?** Going by arrival would let the same files give different answers. So a correction beats an ordinary value wherever each is written. Between two of a kind, the later line wins, and files count in the order in which they're named.
-- **How near the date must a value be?** Only a value for that very day counts. A snow course that was measured two days early is left out, and shown as having no current value.
-- **Can a correction withdraw a value?** Not here, since the spec has every record give millimetres.
-
 ## Rules that must always hold
 1. A station is in a basin's current sum exactly when it's in its median sum, which is when it has both values.
 2. Nobody who reads the basins sees a record half applied: not one sum without the other, nor one of a station's basins without the rest.
@@ -25,6 +19,7 @@
 - Stations that have a record for the date but are in no basin are named on standard error, since that's how a mistyped id shows. They don't change the exit code.
 - A bad line is reported even if it's for another day or for a station that's in no basin.
 - An amount with a sign or a fraction is rejected, so a marker for "missing" such as -99.9 never counts. Zero is a value. No amount is refused as implausible, up to 2^63 - 1.
+- A correction always gives millimetres, and can't withdraw a value.
 - A correction counts even if there was no earlier value. To change a median, write a later one.
 - February 29 needs its own median.
 - Basins and their stations are shown in the basins file's order. A basin may take several lines there, and a station that it lists twice counts once.

@@ -21,7 +21,7 @@ The basins file lists each basin's stations. A station may be in several basins.
 
     Dolores = 713:CO:SNTL 08M07
 
-A network's file has one record on each line, in whole millimetres of water. A median is for that day of every year.
+Every network's file has the same format: one record on each line, in whole millimetres of water. A median is for that day of every year.
 
     713:CO:SNTL  median      04-01       500 mm
     713:CO:SNTL  current     2027-04-01  740 mm
