@@ -1,11 +1,11 @@
 // One basin's stations, and the two sums that its index comes from.
+import ./day { Day, Lack, Reading }
 import ./percent { Total }
 import ./record { Millimetres, StationId }
-import ./station { Lack, Reading, Station }
 
 pub type Basin {
   pub readonly name: Text,
-  pub readonly stations: Map<StationId, Station>,
+  pub readonly stations: Map<StationId, Day>,
   current_sum: Total = 0,
   median_sum: Total = 0,
   pub readonly received: ProofOnly<List<Delivery>> = proof_only([]),
@@ -15,7 +15,7 @@ pub type Basin {
   claim @median_sum == @stations.values().sum(each => median_if_paired(each))
 
   // However many readings a station has had, it holds its last correction, or else its last value.
-  claim every id, held in @stations { station.holds_last(held, readings_for(id, @received)) }
+  claim every id, held in @stations { day.holds_last(held, readings_for(id, @received)) }
 
 pub data Delivery { id: StationId, reading: Reading }
 pub data LeftOut { id: StationId, lack: Lack }
@@ -32,7 +32,7 @@ pub data Summary {
 // What one station adds to each of a basin's sums.
 data Share { current: Millimetres, median: Millimetres }
 
-fn share_of(station: Station) -> Share {
+fn share_of(station: Day) -> Share {
   if station.current is some(current) and station.median is some(median) {
     Share { current: current.millimetres, median: median.millimetres }
   } else {
@@ -43,10 +43,10 @@ fn share_of(station: Station) -> Share {
 pub fn Basin.new(name: Str, members: [StationId]) -> Basin {
   claim result.name == name and result.received.is_empty()
   claim every id: StationId { result.stations.has(id) == members.has(id) }
-  claim every _, station in result.stations { station == Station {} }
+  claim every _, station in result.stations { station == Day {} }
 
-  var stations = Map<StationId, Station>()
-  for id in members { stations[id] = Station {} }
+  var stations = Map<StationId, Day>()
+  for id in members { stations[id] = Day {} }
   Basin { name, stations }
 }
 
@@ -60,7 +60,7 @@ pub fn Basin.apply(edit self, id: StationId, reading: Reading) {
     other == id or @stations.get(other) == (old @stations).get(other)
   }
 
-  proof station.after_keeps_last(@stations[id], readings_for(id, @received), reading)
+  proof day.after_keeps_last(@stations[id], readings_for(id, @received), reading)
   updated = @stations[id].after(reading)
   removed = share_of(@stations[id])
   added = share_of(updated)
@@ -104,11 +104,11 @@ spec fn readings_for(id: StationId, received: [Delivery]) -> [Reading] {
   received.filter(each => each.id == id).map(each => each.reading)
 }
 
-spec fn is_paired(station: Station) -> Bool {
+spec fn is_paired(station: Day) -> Bool {
   station.current is not none and station.median is not none
 }
 
-spec fn is_missing(station: Station, lack: Lack) -> Bool {
+spec fn is_missing(station: Day, lack: Lack) -> Bool {
   match lack {
     :current => station.current is none and station.median is not none
     :median => station.current is not none and station.median is none
@@ -116,10 +116,10 @@ spec fn is_missing(station: Station, lack: Lack) -> Bool {
   }
 }
 
-spec fn current_if_paired(station: Station) -> Int {
+spec fn current_if_paired(station: Day) -> Int {
   if is_paired(station) and station.current is some(reading) { reading.millimetres } else { 0 }
 }
 
-spec fn median_if_paired(station: Station) -> Int {
+spec fn median_if_paired(station: Day) -> Int {
   if is_paired(station) and station.median is some(reading) { reading.millimetres } else { 0 }
 }

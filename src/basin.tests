@@ -1,5 +1,5 @@
+import ./day { Position }
 import ./record { Kind }
-import ./station { Position }
 
 fn reading(line: Int, kind: Kind, millimetres: Millimetres) -> Reading {
   Reading { kind, millimetres, position: Position { file: 0, line } }

@@ -2,8 +2,8 @@
 // when their stations have a basin in common.
 import ./basin { Basin, Delivery, Summary }
 import ./catalog { Catalog }
+import ./day { Reading }
 import ./record { StationId }
-import ./station { Reading }
 
 // A list of Slots provides this port, and `place` chooses among them. Call it only through a Board,
 // whose atomic blocks keep the basins in step with each other.

@@ -1,8 +1,8 @@
 import concurrency_check { Call, Timing }
 import cores
 import sim
+import ./day { Position }
 import ./record { Kind }
-import ./station { Position }
 
 // Each station's amounts fill one decimal digit, so a sum shows which stations are in it.
 table Site | id: Str | digit: Int {

@@ -6,8 +6,8 @@ import time { Date }
 import ./basin { Summary }
 import ./board { Basins, Board, set_up }
 import ./catalog { Catalog, Problem }
+import ./day { Position, Reading }
 import ./record { Rejection, StationId }
-import ./station { Position, Reading }
 
 pub type BadCatalog = bad_line(number: Int, problem: Problem) | no_basins
 

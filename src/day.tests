@@ -4,8 +4,8 @@ fn at(file: Int, line: Int, kind: Kind) -> Reading {
 
 // Checks that the winner stands, whichever of the two arrives first.
 fn expect_to_beat(winner: Reading, loser: Reading) {
-  expect Station {}.after(winner).after(loser) == Station {}.after(winner)
-  expect Station {}.after(loser).after(winner) == Station {}.after(winner)
+  expect Day {}.after(winner).after(loser) == Day {}.after(winner)
+  expect Day {}.after(loser).after(winner) == Day {}.after(winner)
 }
 
 test "a correction beats an ordinary value, wherever each was written" {
@@ -21,8 +21,8 @@ test "between two of a kind, the later file wins, and then the later line" {
 test "a station counts only once it has both values" {
   current = at(0, 1, each(Kind.current, Kind.correction))
   median = at(0, 2, :median)
-  expect Station {}.lack() == :both
-  expect Station {}.after(current).lack() == :median
-  expect Station {}.after(median).lack() == :current
-  expect Station {}.after(median).after(current).lack() is none
+  expect Day {}.lack() == :both
+  expect Day {}.after(current).lack() == :median
+  expect Day {}.after(median).lack() == :current
+  expect Day {}.after(median).after(current).lack() is none
 }

@@ -1,4 +1,4 @@
-// What's known of one station for the date, and which of its records stand.
+// What's known of one station for one day, and which of its records stand.
 import ./record { Kind, Millimetres }
 
 // Where a record was written: its file's place on the command line, and then its line.
@@ -6,7 +6,7 @@ pub data Position { file: Int, line: Int }
 
 pub data Reading { kind: Kind, millimetres: Millimetres, position: Position }
 
-pub data Station { current: Reading? = none, median: Reading? = none }
+pub data Day { current: Reading? = none, median: Reading? = none }
 
 pub table Lack | message: Str {
   current      | "no current value"
@@ -25,9 +25,9 @@ fn standing(held: Reading?, arrived: Reading) -> Reading {
   if held is some(kept) and not arrived.outranks(kept) { kept } else { arrived }
 }
 
-// Returns the station as it is once the reading has arrived.
-pub fn Station.after(self, reading: Reading) -> Station {
-  // A value is kept or replaced, and never added to. The station's other value is left alone.
+// Returns the day as it is once the reading has arrived.
+pub fn Day.after(self, reading: Reading) -> Day {
+  // A value is kept or replaced, and never added to. The day's other value is left alone.
   claim if reading.kind is :median {
     result.current == @current
       and (result.median == reading or (@median is not none and result.median == @median))
@@ -55,13 +55,13 @@ pub fn Station.after(self, reading: Reading) -> Station {
   }
 
   match reading.kind {
-    :current | :correction => Station { ..self, current: standing(@current, reading) }
-    :median => Station { ..self, median: standing(@median, reading) }
+    :current | :correction => Day { ..self, current: standing(@current, reading) }
+    :median => Day { ..self, median: standing(@median, reading) }
   }
 }
 
 // Returns why the station is left out, or none if it counts.
-pub fn Station.lack(self) -> Lack? {
+pub fn Day.lack(self) -> Lack? {
   // The reason names each value that's missing, and none that's there.
   claim (result is some(:current | :both)) == (@current is none)
   claim (result is some(:median | :both)) == (@median is none)
@@ -79,18 +79,18 @@ spec fn is_written_after(a: Reading, b: Reading) -> Bool {
     or (a.position.file == b.position.file and a.position.line > b.position.line)
 }
 
-pub proof fn arrival_order_is_ignored(station: Station, a: Reading, b: Reading) {
+pub proof fn arrival_order_is_ignored(day: Day, a: Reading, b: Reading) {
   require a.position != b.position
 
-  claim station.after(a).after(b) == station.after(b).after(a)
+  claim day.after(a).after(b) == day.after(b).after(a)
 }
 
-// Whether the station holds the last correction among the readings, or else the last ordinary
+// Whether the day holds the last correction among the readings, or else the last ordinary
 // value, and the last median. "Last" goes by where they were written, and not by the list's order.
-pub spec fn holds_last(station: Station, readings: [Reading]) -> Bool {
+pub spec fn holds_last(day: Day, readings: [Reading]) -> Bool {
   has_correction = any each in readings { each.kind is :correction }
-  is_last(station.current, if has_correction { :correction } else { :current }, readings)
-    and is_last(station.median, :median, readings)
+  is_last(day.current, if has_correction { :correction } else { :current }, readings)
+    and is_last(day.median, :median, readings)
 }
 
 spec fn is_last(held: Reading?, kind: Kind, readings: [Reading]) -> Bool {
@@ -102,17 +102,17 @@ spec fn is_last(held: Reading?, kind: Kind, readings: [Reading]) -> Bool {
   }
 }
 
-pub proof fn after_keeps_last(station: Station, earlier: [Reading], reading: Reading) {
-  require holds_last(station, earlier)
+pub proof fn after_keeps_last(day: Day, earlier: [Reading], reading: Reading) {
+  require holds_last(day, earlier)
 
-  claim holds_last(station.after(reading), earlier + [reading])
+  claim holds_last(day.after(reading), earlier + [reading])
 }
 
-// Any number of readings leave a station the same, in whatever order they arrive.
+// Any number of readings leave a day the same, in whatever order they arrive.
 pub proof fn any_arrival_order_is_ignored(
-  a: Station,
+  a: Day,
   a_readings: [Reading],
-  b: Station,
+  b: Day,
   b_readings: [Reading],
 ) {
   require holds_last(a, a_readings), holds_last(b, b_readings)
