@@ -1,8 +1,8 @@
 import ./day { Position }
 import ./record { Kind }
 
-fn reading(line: Int, kind: Kind, millimetres: Millimetres) -> Reading {
-  Reading { kind, millimetres, position: Position { file: 0, line } }
+fn reading(line: Int, kind: Kind, millimetres: Millimetres, offset: Offset = 0) -> Reading {
+  Reading { kind, offset, millimetres, position: Position { file: 0, line } }
 }
 
 fn Basin.sums(self) -> (Total, Total) { (@current_sum, @median_sum) }
@@ -25,6 +25,20 @@ test "a correction replaces the earlier value" {
   expect basin.sums() == (40, 300)
 }
 
+test "both sums follow a station as later records move it to other days" {
+  var basin = Basin("Animas", ["A"])
+  basin.apply("A", reading(1, :current, 10, offset: 1))
+  basin.apply("A", reading(2, :current, 30, offset: -3))
+  basin.apply("A", reading(3, :median, 300, offset: -3))
+  expect basin.sums() == (30, 300)
+  basin.apply("A", reading(4, :median, 200))
+  expect basin.sums() == (10, 200)
+  basin.apply("A", reading(5, :median, 100, offset: 1))
+  basin.apply("A", reading(6, :correction, 99, offset: -3))
+  expect basin.sums() == (10, 100)
+  expect basin.summary().counted == [Counted { id: "A", offset: 1 }]
+}
+
 test "a summary lists each station once, and zero counts as a value" {
   var basin = Basin("Animas", ["A", "B", "C", "A", "D"])
   basin.apply("A", reading(1, :current, 0))
@@ -35,7 +49,7 @@ test "a summary lists each station once, and zero counts as a value" {
     name: "Animas",
     current_sum: 0,
     median_sum: 0,
-    counted: ["A"],
+    counted: [Counted { id: "A", offset: 0 }],
     left_out: [
       LeftOut { id: "B", lack: :median },
       LeftOut { id: "C", lack: :current },

@@ -27,14 +27,14 @@ fn three_basins() -> Catalog {
 
 fn send(board: Board, post: Post, position: Position) {
   millimetres = post.amount * post.site.digit
-  expect board.post(post.site.id, Reading { kind: post.kind, millimetres, position })
+  expect board.post(post.site.id, Reading { kind: post.kind, offset: 0, millimetres, position })
 }
 
 fn share_in(sum: i128, site: Site) -> Int { Int(sum / site.digit % 10) }
 
 fn sums_cover_the_same_stations(summary: Summary) -> Bool {
   Site.all.all(site => {
-    is_counted = summary.counted.has(site.id)
+    is_counted = summary.counted.any(each => each.id == site.id)
     (share_in(summary.current_sum, site) > 0) == is_counted
       and (share_in(summary.median_sum, site) > 0) == is_counted
   })
@@ -53,7 +53,7 @@ test "a station that's in no basin changes nothing" {
   with Basins = take basins {
     before = board.snapshot()
     position = Position { file: 0, line: 1 }
-    expect not board.post("X", Reading { kind: :current, millimetres: 1, position })
+    expect not board.post("X", Reading { kind: :current, offset: 0, millimetres: 1, position })
     expect board.snapshot() == before
   }
 }

@@ -4,15 +4,12 @@ import ./record { Kind, Millimetres }
 // Where a record was written: its file's place on the command line, and then its line.
 pub data Position { file: Int, line: Int }
 
-pub data Reading { kind: Kind, millimetres: Millimetres, position: Position }
+// How many days after the date a day is. The date itself is 0.
+pub type Offset = Int where -15 <= it <= 15
+
+pub data Reading { kind: Kind, offset: Offset, millimetres: Millimetres, position: Position }
 
 pub data Day { current: Reading? = none, median: Reading? = none }
-
-pub table Lack | message: Str {
-  current      | "no current value"
-  median       | "no median"
-  both         | "no current value or median"
-}
 
 // Tasks deliver readings in any order, so this mustn't depend on which of the two arrived first.
 fn Reading.outranks(self, other: Reading) -> Bool {
@@ -57,20 +54,6 @@ pub fn Day.after(self, reading: Reading) -> Day {
   match reading.kind {
     :current | :correction => Day { ..self, current: standing(@current, reading) }
     :median => Day { ..self, median: standing(@median, reading) }
-  }
-}
-
-// Returns why the station is left out, or none if it counts.
-pub fn Day.lack(self) -> Lack? {
-  // The reason names each value that's missing, and none that's there.
-  claim (result is some(:current | :both)) == (@current is none)
-  claim (result is some(:median | :both)) == (@median is none)
-
-  match (@current, @median) {
-    (some(_), some(_)) => none
-    (none, some(_)) => :current
-    (some(_), none) => :median
-    (none, none) => :both
   }
 }
 

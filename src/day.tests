@@ -1,5 +1,5 @@
 fn at(file: Int, line: Int, kind: Kind) -> Reading {
-  Reading { kind, millimetres: 100, position: Position { file, line } }
+  Reading { kind, offset: 0, millimetres: 100, position: Position { file, line } }
 }
 
 // Checks that the winner stands, whichever of the two arrives first.
@@ -16,13 +16,4 @@ test "between two of a kind, the later file wins, and then the later line" {
   kind = each(Kind.all)
   expect_to_beat(at(1, 1, kind), at(0, 9, kind))
   expect_to_beat(at(0, 2, kind), at(0, 1, kind))
-}
-
-test "a station counts only once it has both values" {
-  current = at(0, 1, each(Kind.current, Kind.correction))
-  median = at(0, 2, :median)
-  expect Day {}.lack() == :both
-  expect Day {}.after(current).lack() == :median
-  expect Day {}.after(median).lack() == :current
-  expect Day {}.after(median).after(current).lack() is none
 }

@@ -91,7 +91,8 @@ fn use_line(board: Board, date: Date, position: Position, line: [u8], edit unuse
     record.parse(line) returns written
       and written.when.covers(date)
       and id == written.station
-      and reading == Reading { kind: written.kind, millimetres: written.millimetres, position }
+      and reading
+        == Reading { kind: written.kind, offset: 0, millimetres: written.millimetres, position }
   }
 
   // No record for the date is lost.
@@ -111,6 +112,6 @@ fn use_line(board: Board, date: Date, position: Position, line: [u8], edit unuse
   }
 
   if not parsed.when.covers(date) { return }
-  reading = Reading { kind: parsed.kind, millimetres: parsed.millimetres, position }
+  reading = Reading { kind: parsed.kind, offset: 0, millimetres: parsed.millimetres, position }
   if not board.post(parsed.station, reading) { unused.in_no_basin.add(parsed.station) }
 }

@@ -34,7 +34,7 @@ fn run(options: Options) -> u8 {
   outcome = ingest.read_networks(catalog, options.date, options.networks)
   for index, unused in outcome.unused { report_unused(options.networks[index].text(), unused) }
 
-  io.write_stdout(report.format(outcome.basins)) catch e {
+  io.write_stdout(report.format(outcome.basins, options.date)) catch e {
     complain("the table is incomplete: {e.text()}")
     return exit_output_lost
   }

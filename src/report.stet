@@ -1,20 +1,21 @@
 // The table that the forecaster reads.
+import time { Date }
 import unicode { Align }
-import ./basin { Summary }
+import ./basin { Counted, Summary }
 import ./percent
 
 const headings: List<Text> = ["Basin", "Index", "Current mm", "Median mm", "Counted", "Left out"]
 const alignments: [Align] = [:left, :right, :right, :right, :left, :left]
 const absent = "-"
 
-pub fn format(basins: [Summary]) -> Text {
+pub fn format(basins: [Summary], date: Date) -> Text {
   var rows: List<List<Text>> = [headings]
-  for basin in basins { rows += rows_for(basin) }
+  for basin in basins { rows += rows_for(basin, date) }
   unicode.format_table(rows, alignments)
 }
 
 // The stations run down the page, so that a large basin doesn't make the table wide.
-fn rows_for(basin: Summary) -> List<List<Text>> {
+fn rows_for(basin: Summary, date: Date) -> List<List<Text>> {
   claim result.size == max(basin.counted.size, basin.left_out.size)
   claim every row in result { row.size == headings.size }
 
@@ -35,8 +36,11 @@ fn rows_for(basin: Summary) -> List<List<Text>> {
 
   // Each station is in its own column, and nothing else is there but a dash for an empty list.
   claim every at, row in result {
-    headings[4] == "Counted"
-      and row[4] == (basin.counted.get(at) else if at == 0 { "-" } else { "" })
+    headings[4] == "Counted" and match basin.counted.get(at) {
+      some(each) if each.offset == 0 => row[4] == each.id
+      some(each) => date.plus_days(each.offset) is some(day) and row[4] == "{each.id} ({day})"
+      none => row[4] == if at == 0 { "-" } else { "" }
+    }
   }
 
   claim every at, row in result {
@@ -51,17 +55,24 @@ fn rows_for(basin: Summary) -> List<List<Text>> {
 
   index =
     percent.of_median(basin.current_sum, basin.median_sum).map(whole => "{whole}%") else absent
+  counted = basin.counted.map(each => counted_cell(each, date))
   left_out = basin.left_out.map(each => "{each.id} ({each.lack.message})")
 
-  List.filled_by(max(basin.counted.size, left_out.size), row => {
+  List.filled_by(max(counted.size, left_out.size), row => {
     figures: List<Text> = if row == 0 {
       [basin.name, index, "{basin.current_sum}", "{basin.median_sum}"]
     } else {
       ["", "", "", ""]
     }
 
-    figures + [list_cell(basin.counted, row), list_cell(left_out, row)]
+    figures + [list_cell(counted, row), list_cell(left_out, row)]
   })
+}
+
+fn counted_cell(station: Counted, date: Date) -> Text {
+  if station.offset == 0 { return station.id }
+  day = date.plus_days(station.offset) else panic("a value was measured on that day")
+  "{station.id} ({day})"
 }
 
 fn list_cell(items: [Text], row: Int) -> Text {

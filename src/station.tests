@@ -1,0 +1,69 @@
+import ./day { Position }
+import ./record { Kind }
+
+// The records are written in this order, and may arrive in it or in the opposite one.
+fn station_with(records: [(Kind, Offset, Millimetres)], is_reversed: Bool) -> Station {
+  var readings = List<Reading>(), station = Station {}
+  for line, (kind, offset, millimetres) in records {
+    readings.push(Reading { kind, offset, millimetres, position: Position { file: 0, line } })
+  }
+
+  if is_reversed { readings.reverse() }
+  for reading in readings { station.receive(reading) }
+  station
+}
+
+fn expect_pair(records: [(Kind, Offset, Millimetres)], pair: Pair) {
+  for is_reversed in [false, true] { expect station_with(records, is_reversed).pair() == pair }
+}
+
+fn expect_lack(records: [(Kind, Offset, Millimetres)], lack: Lack) {
+  for is_reversed in [false, true] {
+    station = station_with(records, is_reversed)
+    expect station.pair() is none and station.lack() == lack
+  }
+}
+
+test "a station counts only once it has both values" {
+  kind = each(Kind.current, Kind.correction)
+  offset = each(0, -15, 15)
+  expect_lack([], :both)
+  expect_lack([(kind, offset, 1)], :median)
+  expect_lack([(:median, 0, 2)], :current)
+  expect_pair([(:median, 0, 2), (kind, offset, 1)], Pair { offset, current: 1, median: 2 })
+}
+
+test "a value goes with its own day's median before the date's" {
+  expect_pair(
+    [(:median, -3, 370), (:median, -3, 380), (:current, -3, 190), (:median, 0, 400)],
+    Pair { offset: -3, current: 190, median: 380 },
+  )
+}
+
+test "no third day's median stands in" {
+  expect_lack([(:current, each(-3, 0), 10), (:median, -2, 20)], :median)
+  expect_lack([(:median, -1, 30)], :both)
+}
+
+test "the nearer day wins, though a farther one has a correction and its own median" {
+  expect_pair(
+    [(:median, 0, 100), (:current, 1, 80), (:correction, -2, 50), (:median, -2, 90)],
+    Pair { offset: 1, current: 80, median: 100 },
+  )
+}
+
+test "of two days that are equally near, the earlier wins" {
+  expect_pair([(:median, 0, 200), (:current, -2, 100), (:correction, 2, 300)], Pair {
+    offset: -2,
+    current: 100,
+    median: 200,
+  })
+}
+
+test "a nearer value that has no median doesn't hide a farther pair" {
+  expect_pair([(:current, 0, 70), (:current, -2, 60), (:median, -2, 80)], Pair {
+    offset: -2,
+    current: 60,
+    median: 80,
+  })
+}
