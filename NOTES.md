@@ -17,6 +17,7 @@
 
 ## Other rules
 - Only one mistake in the command line is reported, so if several options are repeated, just the first repeat is named. Nothing after `--help` is read, so a repeat there, even of `--help`, gives the help and exit code 0.
+- DAYS may be written with a sign or leading zeros, so `+3` and `03` both mean 3.
 - A line ends with LF, CR LF or CR, and a file may mix them. A byte-order mark is skipped at the start of a file. Further down a network's file, its line is rejected.
 - A station id means the same station in every network, and capitals matter.
 - Stations that have a value or a median for any day in the window but are in no basin are named on standard error, since that's how a mistyped id shows. They don't change the exit code.

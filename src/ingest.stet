@@ -2,12 +2,12 @@
 import cli
 import cores
 import io
-import time { Date }
 import ./basin { Summary }
 import ./board { Basins, Board, set_up }
 import ./catalog { Catalog, Problem }
 import ./day { Position, Reading }
 import ./record { Rejection, StationId }
+import ./window { Window }
 
 pub type BadCatalog = bad_line(number: Int, problem: Problem) | no_basins
 
@@ -44,14 +44,14 @@ pub fn read_catalog(path: Path) -> Catalog {
 }
 
 // Reads the files together, as many at once as there are cores.
-pub fn read_networks(catalog: Catalog, date: Date, files: [cli.File]) -> Outcome {
+pub fn read_networks(catalog: Catalog, window: Window, files: [cli.File]) -> Outcome {
   // There's one board and one list of basins, so they can't come from different catalogs.
   claim set_up.calls.size == 1
   claim before set_up(given) { identical(given, catalog) }
 
   // A file's rank is its place on the command line.
   claim before read_network(_, wanted, index, path) {
-    wanted == date and 0 <= index < files.size and path == files[index].path()
+    wanted == window and 0 <= index < files.size and path == files[index].path()
   }
 
   // The basins are only read once every file has been.
@@ -64,39 +64,41 @@ pub fn read_networks(catalog: Catalog, date: Date, files: [cli.File]) -> Outcome
   (board, basins) = set_up(catalog)
   with Basins = take basins {
     indexes = List.filled_by(files.size, index => index)
-    unused = cores.map(indexes, index => read_network(board, date, index, files[index].path()))
+    unused = cores.map(indexes, index => read_network(board, window, index, files[index].path()))
     Outcome { basins: board.snapshot(), unused }
   }
 }
 
-fn read_network(board: Board, date: Date, file_index: Int, path: Path) -> Unused {
+fn read_network(board: Board, window: Window, file_index: Int, path: Path) -> Unused {
   // Positions rise through the file, so a later line beats an earlier one, and no two lines tie.
   claim before use_line(_, wanted, position, _, _) {
-    wanted == date and position.file == file_index and position.line == use_line.calls.size + 1
+    wanted == window and position.file == file_index and position.line == use_line.calls.size + 1
   }
 
   var unused = Unused {}, number = 0
   each_line(path, line => {
     number += 1
-    use_line(board, date, Position { file: file_index, line: number }, line, edit unused)
+    use_line(board, window, Position { file: file_index, line: number }, line, edit unused)
   })
 
   unused
 }
 
-fn use_line(board: Board, date: Date, position: Position, line: [u8], edit unused: Unused) {
-  // Nothing is posted but the line's own record, once, and only if it's for the date.
+fn use_line(board: Board, window: Window, position: Position, line: [u8], edit unused: Unused) {
+  // Nothing is posted but the line's own record, once, and only if it's for a day in the window.
   claim Board.post.calls.size <= 1
   claim before Board.post(_, id, reading) {
     record.parse(line) returns written
-      and written.when.covers(date)
+      and window.offset_of(written.when) is some(offset)
       and id == written.station
       and reading
-        == Reading { kind: written.kind, offset: 0, millimetres: written.millimetres, position }
+        == Reading { kind: written.kind, offset, millimetres: written.millimetres, position }
   }
 
-  // No record for the date is lost.
-  claim if record.parse(line) returns written and written.when.covers(date) { Board.post called }
+  // No record for a day in the window is lost.
+  claim if record.parse(line) returns written and window.offset_of(written.when) is not none {
+    Board.post called
+  }
 
   // A line is reported exactly when it isn't a record, a comment or blank.
   claim if not record.is_ignored(line) and record.parse(line) fails reason {
@@ -111,7 +113,7 @@ fn use_line(board: Board, date: Date, position: Position, line: [u8], edit unuse
     return
   }
 
-  if not parsed.when.covers(date) { return }
-  reading = Reading { kind: parsed.kind, offset: 0, millimetres: parsed.millimetres, position }
+  offset = window.offset_of(parsed.when) else return
+  reading = Reading { kind: parsed.kind, offset, millimetres: parsed.millimetres, position }
   if not board.post(parsed.station, reading) { unused.in_no_basin.add(parsed.station) }
 }

@@ -1,4 +1,4 @@
-// snowpack --date YYYY-MM-DD --basins FILE NETWORK...
+// snowpack --date YYYY-MM-DD [--within DAYS] --basins FILE NETWORK...
 import cli
 import io
 import system
@@ -6,6 +6,7 @@ import time { Date }
 import ./board
 import ./ingest { BadCatalog, Unused }
 import ./report
+import ./window { Reach, Window }
 
 const exit_rejected_lines: u8 = 1
 const exit_bad_input: u8 = 2
@@ -17,6 +18,7 @@ claim never uses board.Basins except [board.Board.post, board.Board.snapshot]
 // Prints each basin's snowpack as a percentage of its median for the date.
 data Options {
   date: Date,              // the day to report on
+  within: Reach = 0,       // also use records up to this many days either side of it, at most 15
   basins: cli.File,        // has lines such as "Animas = 05K14S 06K04"
   networks: NetworkFiles,  // each has lines such as "06K04 current 2027-04-01 412 mm"
 }
@@ -24,14 +26,18 @@ data Options {
 type NetworkFiles = List<cli.File> where it.size > 0
 
 Options is cli.Cli {
-  date as "--date YYYY-MM-DD", basins as "--basins FILE", networks as "NETWORK"
+  date as "--date YYYY-MM-DD",
+  within as "--within DAYS",
+  basins as "--basins FILE",
+  networks as "NETWORK"
 }
 
 fn complain(message: Str) { Log.line("snowpack: {system.unquoted_line(message)}") }
 
 fn run(options: Options) -> u8 {
   catalog = ingest.read_catalog(options.basins.path())
-  outcome = ingest.read_networks(catalog, options.date, options.networks)
+  window = Window { date: options.date, reach: options.within }
+  outcome = ingest.read_networks(catalog, window, options.networks)
   for index, unused in outcome.unused { report_unused(options.networks[index].text(), unused) }
 
   io.write_stdout(report.format(outcome.basins, options.date)) catch e {

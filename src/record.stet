@@ -40,8 +40,9 @@ pub fn is_blank_or_comment(line: [u8]) -> Bool {
   line.trim_start().first() is none | some('#')
 }
 
+// The claims about a window are stated in terms of this.
 pub fn When.covers(self, date: Date) -> Bool {
-  // A measurement is used on its own date alone, and a median on its day in any year.
+  // A measurement is for its own date alone, and a median is for its day in any year.
   claim result == match self {
     :on(measured) => measured.day_number() == date.day_number()
     :yearly(month, day) => (month, day) == (date.month, date.day)
@@ -132,8 +133,8 @@ pub spec fn is_ignored(line: [u8]) -> Bool {
   words.size == 0 or words[0].first() == '#'
 }
 
-// A line is used exactly when it has the date that was asked for, or that date's MM-DD if it's a
-// median. So last year's snow, or the next day's median, never gets into an index.
+// A line is for a day exactly when it has that day's date, or its MM-DD if it's a median. So last
+// year's snow, or the next day's median, never passes for that day's.
 pub proof fn used_lines_have_the_date(line: [u8], date: Date) {
   claim if parse(line) returns record {
     written = line.word_list()[2]
