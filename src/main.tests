@@ -1,6 +1,6 @@
 // These tests run the real main on a simulated machine.
 import server/scenarios { CommandResult, run_command, start_command, write_file }
-import ./model { Entry, Listing, Site, Word }
+import ./model { Entry, Listing, Query, Site, Word }
 
 const options = "--date 2027-04-01 --basins basins"
 
@@ -463,29 +463,34 @@ fn join_lines(lines: [List<u8>], ends: LineEnds) -> List<u8> {
 }
 
 // Compares the exit code and every byte of both outputs with the model's.
-fn expect_to_match_model(date: Date, listings: [Listing], networks: [List<Entry>], ends: LineEnds) {
+fn expect_to_match_model(
+  query: Query,
+  listings: [Listing],
+  networks: [List<Entry>],
+  ends: LineEnds,
+) {
   names = List.filled_by(networks.size, model.network_name)
   with_tool(() => {
     write_file("basins", join_lines(listings.map(listing => listing.line().into_bytes()), ends))
     for index, network in networks {
-      write_file(names[index], join_lines(network.map(entry => entry.line(date)), ends))
+      write_file(names[index], join_lines(network.map(entry => entry.line(query.date)), ends))
     }
 
-    expect run_command("--date {date} --basins basins {names.join(" ")}")
-      == model.expected_result(listings, networks)
+    expect run_command("{query.options()} --basins basins {names.join(" ")}")
+      == model.expected_result(query, listings, networks)
   })
 }
 
 type Listings = List<Listing> where it.size > 0
 type Networks = List<List<Entry>> where 1 <= it.size <= 5
 
-test "any basins, date and lines give what the model does" (
-  date: Date,
+test "any basins, date, window and lines give what the model does" (
+  query: Query,
   listings: Listings,
   networks: Networks,
   ends: LineEnds,
 ) with scenarios {
-  expect_to_match_model(date, listings, networks, ends)
+  expect_to_match_model(query, listings, networks, ends)
 }
 
 // These are all valid, and their amounts are small, so that they often compete and often tie.
@@ -500,13 +505,64 @@ fn Rival.entry(self) -> Entry {
   }
 }
 
-test "the table matches a model that reads the files one by one" (networks: [List<Rival>; 3])
-    with scenarios {
-  listings = [
+fn overlapping_basins() -> List<Listing> {
+  [
     Listing { region: :gila, sites: [:a, :capital_a] },
     Listing { region: :salt, sites: [:course, :sensor, :capital_a, :a] },
   ]
+}
 
+test "the table matches a model that reads the files one by one" (networks: [List<Rival>; 3])
+    with scenarios {
   entries = networks.map(rivals => rivals.map(Rival.entry))
-  expect_to_match_model(Date { year: 2027, month: 4, day: 1 }, listings, entries, [:lf])
+  query = Query { date: Date { year: 2027, month: 4, day: 1 }, within: none }
+  expect_to_match_model(query, overlapping_basins(), entries, [:lf])
+}
+
+// These crowd two stations' records into five days, so that days often compete and often tie.
+data Survey { is_course: Bool, word: Word, days_later: NearShift, millimetres: u8 }
+type NearShift = Int where -2 <= it <= 2
+type NearReach = Int where 1 <= it <= 2
+
+fn Survey.entry(self) -> Entry {
+  site: Site = if @is_course { :course } else { :a }
+  Entry { site, word: @word, millimetres: @millimetres, twist: :days_later(@days_later) }
+}
+
+table Turn    | date: Str {
+  new_year    | "2027-01-01"
+  old_year    | "2026-12-31"
+  leap_day    | "2028-02-29"
+  leap_march  | "2028-03-01"
+  plain_march | "2027-03-01"
+}
+
+test "a crowded window at the turn of a month matches the model" (
+  turn: Turn,
+  within: NearReach,
+  networks: [List<Survey>; 3],
+) with scenarios {
+  query = Query { date: Date.parse(turn.date) else panic("the date is valid"), within }
+  entries = networks.map(surveys => surveys.map(Survey.entry))
+  expect_to_match_model(query, overlapping_basins(), entries, [:lf])
+}
+
+// Returns the words of the table's one row, which has a station's own figures and its day.
+fn row_within(days: Int) -> List<Text> {
+  result = run_command("{options} --within {days} surveys")
+  expect result.exit_code == 0
+  result.stdout.lines()[1].words().map(word => "{word}")
+}
+
+test "widening the window never drops or moves a station that was counted" (surveys: List<Survey>)
+    with scenarios {
+  date = Date { year: 2027, month: 4, day: 1 }
+  with_tool(() => {
+    write_file("basins", "Gila = a")
+    write_file("surveys", join_lines(surveys.map(each => each.entry().line(date)), [:lf]))
+    rows = [0, 1, 2, 15].map(row_within)
+    for at in 1..rows.size {
+      if rows[at - 1][4] == "a" { expect rows[at] == rows[at - 1] }
+    }
+  })
 }

@@ -55,6 +55,7 @@ pub type Twist =
   | other_year
   | other_month
   | other_day
+  | days_later(Shift)
   | comment
   | blank
   | not_utf8
@@ -63,6 +64,27 @@ pub type Twist =
   | bad_kind
   | bad_date
   | bad_amount
+
+// It reaches a little beyond the widest window, on both sides.
+pub type Shift = Int where -17 <= it <= 17
+
+// What the command line asks for. `within` is none if the option is left out.
+pub data Query { date: Date, within: Days? }
+pub type Days = Int where 0 <= it <= 15
+
+pub fn Query.options(self) -> Text {
+  "--date {@date}" + (@within.map(days => " --within {days}") else "")
+}
+
+// The window's days, with the nearest first, and the earlier of two that are equally near.
+fn Query.days(self) -> List<Date> {
+  var days: List<Date> = [@date]
+  for distance in 1..=(@within else 0) {
+    days += [-distance, distance].filter_map(shift => @date.plus_days(shift))
+  }
+
+  days
+}
 
 pub fn Listing.line(self) -> Text {
   var name: Text = @region.title
@@ -93,7 +115,7 @@ pub fn Entry.line(self, date: Date) -> List<u8> {
   when = @when(date)
   whole = "{id} {word} {when} {@millimetres} mm"
   match @twist else return copy whole.bytes {
-    :other_year | :other_month | :other_day => copy whole.bytes
+    :other_year | :other_month | :other_day | :days_later(_) => copy whole.bytes
     :comment => concat([" # ", whole])
     :blank => concat([" \t"])
     :not_utf8 => concat([[0xff], whole])
@@ -110,20 +132,26 @@ fn Entry.when(self, date: Date) -> Text {
     some(:other_year) => Date { ..date, year: (date.year + 400) % 10_000 }
     some(:other_month) => date.plus_months(1) else date.plus_months(-1) else panic("no month")
     some(:other_day) => date.plus_days(1) else date.plus_days(-1) else panic("no day")
+    some(:days_later(days)) => date.plus_days(days) else date
     else => date
   }
 
-  if @word is :median { "{written}".last_bytes(5) } else { "{written}" }
+  @spelling(written)
 }
 
 // A median has no year, so it's the same in every one.
-fn Entry.is_used(self) -> Bool {
-  @twist is none or (@twist == :other_year and @word is :median)
+fn Entry.spelling(self, day: Date) -> Text {
+  if @word is :median { "{day}".last_bytes(5) } else { "{day}" }
+}
+
+fn Entry.is_for(self, day: Date, date: Date) -> Bool {
+  @twist is none | some(:other_year | :other_month | :other_day | :days_later(_))
+    and @when(date) == @spelling(day)
 }
 
 fn Entry.complaint(self) -> Str? {
   match try @twist {
-    :other_year | :other_month | :other_day | :comment | :blank => none
+    :other_year | :other_month | :other_day | :days_later(_) | :comment | :blank => none
     :not_utf8 => "the line isn't UTF-8"
     :cut_short => "expected STATION KIND DATE AMOUNT mm"
     :bad_station => "a station id isn't a lone -, and has only letters, digits and : - _ ."
@@ -136,29 +164,36 @@ fn Entry.complaint(self) -> Str? {
 
 pub fn network_name(index: Int) -> Text { "n{index}" }
 
-pub fn expected_result(listings: [Listing], networks: [List<Entry>]) -> CommandResult {
+pub fn expected_result(
+  query: Query,
+  listings: [Listing],
+  networks: [List<Entry>],
+) -> CommandResult {
   entries = networks.flat_map(network => network)
   var rows: List<List<Text>> = [
     ["Basin", "Index", "Current mm", "Median mm", "Counted", "Left out"],
   ]
   for region in Set.of(listings.map(listing => listing.region)) {
     sites = listings.filter(listing => listing.region == region).flat_map(listing => listing.sites)
-    rows += basin_rows(region.title, Set.of(sites).keys(), entries)
+    rows += basin_rows(query, region.title, Set.of(sites).keys(), entries)
   }
 
   var stderr = ""
-  for index, network in networks { stderr += complaints(network_name(index), network, listings) }
+  for index, network in networks {
+    stderr += complaints(query, network_name(index), network, listings)
+  }
 
   exit_code = if entries.any(entry => entry.complaint() is not none) { 1 } else { 0 }
   CommandResult { exit_code, stdout: lay_out(rows), stderr }
 }
 
-fn complaints(file: Str, entries: [Entry], listings: [Listing]) -> Text {
+fn complaints(query: Query, file: Str, entries: [Entry], listings: [Listing]) -> Text {
   var text = "", strays = List<Text>()
   for at, entry in entries {
     if entry.complaint() is some(message) { text += "snowpack: {file}:{at + 1}: {message}\n" }
     is_listed = listings.any(listing => listing.sites.has(entry.site))
-    if entry.is_used() and not is_listed { strays.push_unique(entry.site.id) }
+    is_used = query.days().any(day => entry.is_for(day, query.date))
+    if is_used and not is_listed { strays.push_unique(entry.site.id) }
   }
 
   if not strays.is_empty() {
@@ -168,25 +203,33 @@ fn complaints(file: Str, entries: [Entry], listings: [Listing]) -> Text {
   text
 }
 
-fn last_value(entries: [Entry], site: Site, word: Word) -> Amount? {
-  entries.last_where(
-    entry => entry.site == site and entry.word == word and entry.is_used()
-  )?.millimetres
+// One station's entries, and the date that they were written around.
+data History { entries: List<Entry>, date: Date }
+
+fn History.last(self, word: Word, day: Date) -> Amount? {
+  @entries.last_where(entry => entry.word == word and entry.is_for(day, @date))?.millimetres
 }
 
-fn basin_rows(name: Str, sites: [Site], entries: [Entry]) -> List<List<Text>> {
+fn History.value(self, day: Date) -> Amount? { @last(:correction, day) else @last(:current, day) }
+
+fn History.pair(self, day: Date) -> (Date, Amount, Amount)? {
+  (day, try @value(day), try (@last(:median, day) else @last(:median, @date)))
+}
+
+fn basin_rows(query: Query, name: Str, sites: [Site], entries: [Entry]) -> List<List<Text>> {
   var current_sum: i128 = 0, median_sum: i128 = 0, counted = List<Text>(), left_out = List<Text>()
   for site in sites {
-    current = last_value(entries, site, :correction) else last_value(entries, site, :current)
-    match (current, last_value(entries, site, :median)) {
-      (some(value), some(median)) => {
-        current_sum += value
-        median_sum += median
-        counted.push(site.id)
-      }
-      (some(_), none) => left_out.push("{site.id} (no median)")
-      (none, some(_)) => left_out.push("{site.id} (no current value)")
-      (none, none) => left_out.push("{site.id} (no current value or median)")
+    history = History { entries: entries.filter(entry => entry.site == site), date: query.date }
+    if query.days().filter_map(day => history.pair(day)).first() is some((day, value, median)) {
+      current_sum += value
+      median_sum += median
+      counted.push(if day == query.date { site.id } else { "{site.id} ({day})" })
+    } else if query.days().any(day => history.value(day) is not none) {
+      left_out.push("{site.id} (no median)")
+    } else if history.last(:median, query.date) is not none {
+      left_out.push("{site.id} (no current value)")
+    } else {
+      left_out.push("{site.id} (no current value or median)")
     }
   }
 
