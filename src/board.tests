@@ -12,7 +12,8 @@ table Site | id: Str | digit: Int {
 }
 
 type Amount = Int where 1 <= it <= 9
-data Post { site: Site, kind: Kind, amount: Amount }
+type NearOffset = Int where -1 <= it <= 1
+data Post { site: Site, kind: Kind, amount: Amount, offset: NearOffset = 0 }
 
 // The ridge is in all three basins, so that holding them two at a time isn't enough.
 const members: List<List<Site>> = [[:north, :ridge], [:ridge, :south], [:ridge]]
@@ -27,14 +28,19 @@ fn three_basins() -> Catalog {
 
 fn send(board: Board, post: Post, position: Position) {
   millimetres = post.amount * post.site.digit
-  expect board.post(post.site.id, Reading { kind: post.kind, offset: 0, millimetres, position })
+  reading = Reading { kind: post.kind, offset: post.offset, millimetres, position }
+  expect board.post(post.site.id, reading)
 }
 
 fn share_in(sum: i128, site: Site) -> Int { Int(sum / site.digit % 10) }
 
+fn day_of(summary: Summary, site: Site) -> Int? {
+  summary.counted.first_where(each => each.id == site.id)?.offset
+}
+
 fn sums_cover_the_same_stations(summary: Summary) -> Bool {
   Site.all.all(site => {
-    is_counted = summary.counted.any(each => each.id == site.id)
+    is_counted = day_of(summary, site) is not none
     (share_in(summary.current_sum, site) > 0) == is_counted
       and (share_in(summary.median_sum, site) > 0) == is_counted
   })
@@ -45,6 +51,7 @@ fn is_consistent(basins: [Summary]) -> Bool {
     sums_cover_the_same_stations(each)
       and share_in(each.current_sum, :ridge) == share_in(basins[0].current_sum, :ridge)
       and share_in(each.median_sum, :ridge) == share_in(basins[0].median_sum, :ridge)
+      and day_of(each, :ridge) == day_of(basins[0], :ridge)
   })
 }
 
@@ -80,6 +87,37 @@ test "at every step, both sums cover the same stations, and the basins agree" {
   }
 }
 
+// Each day has its own amounts, so the sums show whether they're both from the day that's listed.
+fn is_one_days_pair(summary: Summary) -> Bool {
+  offset = day_of(summary, :ridge) else return true
+  (summary.current_sum, summary.median_sum) == (20 + 10 * offset, 70 + 10 * offset)
+}
+
+fn is_moved_whole(basins: [Summary]) -> Bool {
+  is_consistent(basins) and basins.all(is_one_days_pair)
+}
+
+fn send_day(board: Board, offset: NearOffset) {
+  for line, (kind, amount) in [(Kind.median, 7), (Kind.current, 2)] {
+    post = Post { site: :ridge, kind, amount: amount + offset, offset }
+    send(board, post, Position { file: offset + 1, line })
+    expect is_moved_whole(board.snapshot())
+  }
+}
+
+test "at every step, a station that's moving to a nearer day has one day's pair in every basin" {
+  offsets: List<NearOffset> = [1, -1, 0]
+  (board, basins) = set_up(three_basins())
+  with Basins = take basins {
+    _ = sim.always(
+      () => is_moved_whole([Basins.summary(0), Basins.summary(1), Basins.summary(2)]),
+      () => simulate(only: [], () => cores.map(offsets, offset => send_day(board, offset))),
+    )
+
+    expect board.snapshot().map(each => day_of(each, :ridge)) == [0, 0, 0]
+  }
+}
+
 type Step = post(Post) | look
 type Steps = List<Step> where it.size <= 6
 data Request { step: Step, position: Position }
@@ -89,18 +127,23 @@ type Calls = List<Call<Request, Sums>>
 // The model keeps every post, and works the sums out afresh for each look.
 type History = Map<(Int, Int), Post>
 
-fn latest(history: History, site: Site, kind: Kind) -> Int? {
-  key = try history.keys().filter(at => history[at].site == site and history[at].kind == kind).max()
-  history[key].amount * site.digit
+fn latest(history: History, site: Site, kind: Kind, offset: Int) -> Int? {
+  rivals = history.filter((_, post) => (post.site, post.kind, post.offset) == (site, kind, offset))
+  history[try rivals.keys().max()].amount * site.digit
+}
+
+fn pair_on(history: History, site: Site, offset: Int) -> (Int, Int)? {
+  current = latest(history, site, :correction, offset) else latest(history, site, :current, offset)
+  median = latest(history, site, :median, offset) else latest(history, site, :median, 0)
+  (try current, try median)
 }
 
 fn expected_sums(history: History) -> Sums {
   members.map(sites => {
     var current_sum = 0, median_sum = 0
     for site in sites {
-      current =
-        latest(history, site, :correction) else latest(history, site, :current) else continue
-      median = latest(history, site, :median) else continue
+      pairs = [0, -1, 1].filter_map(offset => pair_on(history, site, offset))
+      (current, median) = pairs.first() else continue
       current_sum += current
       median_sum += median
     }
@@ -136,10 +179,14 @@ fn run_script(board: Board, file: Int, steps: [Step]) -> Calls {
   })
 }
 
-test "ingests, corrections and looks match some sequential order" (scripts: [Steps; 3]) {
+test "ingests, corrections and looks match some sequential order" (
+  scripts: [Steps; 3],
+  offset: NearOffset,
+) {
   // The shared station starts with both values, so that most posts to it change what a look sees.
+  // Its value may be from a day that a later post moves it away from.
   opening: Steps = [
-    :post(Post { site: :ridge, kind: :current, amount: 1 }),
+    :post(Post { site: :ridge, kind: :current, amount: 1, offset }),
     :post(Post { site: :ridge, kind: :median, amount: 1 }),
   ]
 
