@@ -35,6 +35,13 @@ pub fn Station.pair(self) -> Pair? {
 
   var nearest: Pair? = none
   for offset, day in @days {
+    invariant if nearest is some(held) { is_one_days(self, held) }
+    invariant every seen: Offset {
+      if can_count(self, seen) and not _rest.has(seen) {
+        nearest is some(held) and gives_way(seen, held.offset)
+      }
+    }
+
     if nearest is some(held) and not is_preferred(offset, held.offset) { continue }
     current = day.current else continue
     median = day.median else @on(0).median else continue
@@ -67,17 +74,23 @@ pub spec fn is_paired(station: Station) -> Bool {
   any offset: Offset { can_count(station, offset) }
 }
 
-// Whether the pair is one day's value with that day's median, or else the date's, and every other
-// day that could count is farther from the date, or is as near and comes later.
-pub spec fn counts_by(station: Station, pair: Pair) -> Bool {
+// Whether the pair is one day's, and every other day that could count gives way to that one.
+spec fn counts_by(station: Station, pair: Pair) -> Bool {
+  is_one_days(station, pair) and every other: Offset {
+    if can_count(station, other) { gives_way(other, pair.offset) }
+  }
+}
+
+// Whether the pair is its day's value with that day's median, or else with the date's.
+spec fn is_one_days(station: Station, pair: Pair) -> Bool {
   day = station.on(pair.offset)
   day.current?.millimetres == pair.current
     and (day.median else station.on(0).median)?.millimetres == pair.median
-    and every other: Offset {
-      if other != pair.offset and can_count(station, other) {
-        other.abs() > pair.offset.abs() or (pair.offset < 0 and other == -pair.offset)
-      }
-    }
+}
+
+// Whether `other` is the chosen day, or is farther from the date, or is as near and comes later.
+spec fn gives_way(other: Offset, chosen: Offset) -> Bool {
+  other == chosen or other.abs() > chosen.abs() or (chosen < 0 and other == -chosen)
 }
 
 pub spec fn is_missing(station: Station, lack: Lack) -> Bool {
@@ -98,4 +111,61 @@ pub spec fn holds_last(station: Station, readings: [Reading]) -> Bool {
 
 spec fn readings_on(offset: Offset, readings: [Reading]) -> [Reading] {
   readings.filter(each => each.offset == offset)
+}
+
+// Two basins that get a station's readings in different orders count it by the same pair, or leave
+// it out for the same reason.
+pub proof fn any_arrival_order_gives_one_pair(
+  a: Station,
+  a_readings: [Reading],
+  b: Station,
+  b_readings: [Reading],
+) {
+  require holds_last(a, a_readings), holds_last(b, b_readings)
+  require is_permutation(a_readings, b_readings), are_written_apart(a_readings)
+
+  claim a.pair() == b.pair() and a.lack() == b.lack()
+
+  prove every offset: Offset { a.on(offset) == b.on(offset) } by {
+    day.any_arrival_order_is_ignored(
+      a.on(offset),
+      readings_on(offset, a_readings),
+      b.on(offset),
+      readings_on(offset, b_readings),
+    )
+  }
+}
+
+// A station that counts by its readings within some reach of the date keeps its day, its value and
+// its median, whatever readings it gets from farther away.
+pub proof fn widening_keeps_the_pair(
+  narrow: Station,
+  wide: Station,
+  readings: [Reading],
+  reach: Size,
+) {
+  require holds_last(narrow, readings.filter(each => each.offset.abs() <= reach))
+  require holds_last(wide, readings), are_written_apart(readings)
+
+  claim if narrow.pair() is some(pair) { wide.pair() == pair }
+
+  spec near = readings.filter(each => each.offset.abs() <= reach)
+  prove every offset: Offset {
+    narrow.on(offset) == if offset.abs() <= reach { wide.on(offset) } else { Day {} }
+  } by {
+    prove day.holds_last(narrow.on(offset), readings_on(offset, near))
+    if offset.abs() <= reach {
+      prove readings_on(offset, near) == readings_on(offset, readings)
+      spec own = readings_on(offset, readings)
+      day.any_arrival_order_is_ignored(narrow.on(offset), own, wide.on(offset), own)
+    } else {
+      prove readings_on(offset, near).is_empty()
+    }
+  }
+}
+
+spec fn are_written_apart(readings: [Reading]) -> Bool {
+  every x in readings {
+    every y in readings { x.position != y.position or x == y }
+  }
 }

@@ -38,3 +38,13 @@ fn Window.offset_of_date(self, day: Date) -> Offset? {
 spec fn is_for(when: When, date: Date, offset: Offset) -> Bool {
   date.plus_days(offset) is some(day) and when.covers(day)
 }
+
+// A narrower window has just the wider one's records that are within its reach, on the same days.
+pub proof fn widening_only_adds_farther_days(narrow: Window, wide: Window, when: When) {
+  require narrow.date == wide.date, narrow.reach <= wide.reach
+
+  claim every offset: Offset {
+    (narrow.offset_of(when) == offset)
+      == (wide.offset_of(when) == offset and offset.abs() <= narrow.reach)
+  }
+}
