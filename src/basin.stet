@@ -56,18 +56,16 @@ pub fn Basin.apply(edit self, id: StationId, reading: Reading) {
 
   claim @name == old @name
   claim @received == old @received + [Delivery { id, reading }]
-  claim every offset: Offset {
-    held = (old @stations)[id].on(offset)
-    @stations[id].on(offset) == if offset == reading.offset { held.after(reading) } else { held }
-  }
-
+  claim station.has_received((old @stations)[id], @stations[id], reading)
   claim every other: StationId {
     other == id or @stations.get(other) == (old @stations).get(other)
   }
 
   edit held = @stations[id]
+  spec earlier = held
   removed = share_of(held)
   held.receive(reading)
+  proof station.receive_keeps_last(earlier, held, readings_for(id, @received), reading)
   added = share_of(held)
   @current_sum += added.current - removed.current
   @median_sum += added.median - removed.median

@@ -17,11 +17,7 @@ pub table Lack | message: Str {
 pub fn Station.on(self, offset: Offset) -> Day { @days.get(offset) else Day {} }
 
 pub fn Station.receive(edit self, reading: Reading) {
-  // A reading changes its own day, and no other.
-  claim every offset: Offset {
-    held = (old self).on(offset)
-    @on(offset) == if offset == reading.offset { held.after(reading) } else { held }
-  }
+  claim has_received(old self, self, reading)
 
   @days[reading.offset] = @on(reading.offset).after(reading)
 }
@@ -102,6 +98,14 @@ pub spec fn is_missing(station: Station, lack: Lack) -> Bool {
   }
 }
 
+// Whether the reading has changed its own day, and no other.
+pub spec fn has_received(earlier: Station, later: Station, reading: Reading) -> Bool {
+  every offset: Offset {
+    held = earlier.on(offset)
+    later.on(offset) == if offset == reading.offset { held.after(reading) } else { held }
+  }
+}
+
 // Whether each day holds the last of its own readings.
 pub spec fn holds_last(station: Station, readings: [Reading]) -> Bool {
   every offset: Offset {
@@ -111,6 +115,19 @@ pub spec fn holds_last(station: Station, readings: [Reading]) -> Bool {
 
 spec fn readings_on(offset: Offset, readings: [Reading]) -> [Reading] {
   readings.filter(each => each.offset == offset)
+}
+
+pub proof fn receive_keeps_last(
+  earlier: Station,
+  later: Station,
+  readings: [Reading],
+  reading: Reading,
+) {
+  require holds_last(earlier, readings), has_received(earlier, later, reading)
+
+  claim holds_last(later, readings + [reading])
+
+  day.after_keeps_last(earlier.on(reading.offset), readings_on(reading.offset, readings), reading)
 }
 
 // Two basins that get a station's readings in different orders count it by the same pair, or leave
