@@ -13,7 +13,30 @@ Build it with `stet build`, and try it on the made-up files in example/:
 
 A station counts only if it has both a current value and a median. The index is rounded half up, and is `-` if the median sum is zero.
 
-`--date` and `--basins` may come in any order, before or after the networks' files. An option that's given more than once is refused, even with the same value. A network's file may be named more than once, and counts at each place where it's named.
+The options may come in any order, before or after the networks' files. An option that's given more than once is refused, even with the same value. A network's file may be named more than once, and counts at each place where it's named.
+
+## Values from near the date
+
+`--within DAYS` also uses the records from up to DAYS days before or after the date, by the real calendar. DAYS is a whole number from 0 to 15. Without the option it's 0, and only the date counts.
+
+    $ tmp/main --date 2027-04-01 --within 5 --basins example/basins.txt example/courses.txt example/automated.txt
+    Basin    Index  Current mm  Median mm  Counted                   Left out
+    Animas    104%        1330       1280  07M12                     -
+                                           632:CO:SNTL (2027-03-30)
+                                           713:CO:SNTL
+    Dolores    94%         660        700  713:CO:SNTL               -
+                                           08M07 (2027-03-27)
+    Gila         -          12          0  08S01                     -
+
+A value goes with the station's median for the day on which it was measured, or else with its median for the date. A station counts by one day alone: the nearest that has a value and a median to go with it, or the earlier of two that are equally near. That day is shown after its id, unless it's the date.
+
+Here 08M07 was surveyed five days early, and uses its median for 04-01. 632:CO:SNTL has a value on the date but no median for it, so it counts by March 30, which has both.
+
+| Left out with | When the station has |
+|-|-|
+| `no median` | a value in the window, but no median to go with any |
+| `no current value` | no value in the window, but a median for the date |
+| `no current value or median` | no value in the window, and no median for the date |
 
 ## The files
 
@@ -27,7 +50,7 @@ Every network's file has the same format: one record on each line, in whole mill
     713:CO:SNTL  current     2027-04-01  740 mm
     713:CO:SNTL  correction  2027-04-01  470 mm
 
-Records for other days aren't used. A correction replaces the current value, whichever file it's in. Between two records of one kind, the later line wins, or the one in the file that's named later. Both sorts of file may have blank lines, and lines that begin with `#`.
+Records for days outside the window aren't used. A correction replaces its own day's current value, whichever file it's in. Between two records of one kind for one day, the later line wins, or the one in the file that's named later. Both sorts of file may have blank lines, and lines that begin with `#`.
 
 The basins file is read first, and then as many networks' files at once as there are cores. So named pipes that are all filled by one writer should be filled in the order in which they're named, or the run may wait forever. If the basins file is one of them, fill it before the rest.
 
@@ -42,23 +65,25 @@ The basins file is read first, and then as many networks' files at once as there
 
 Proved:
 - **A line of a network's file** is accepted exactly when it has the five fields above, each of them valid. The record then has the station, kind, date and amount that were written. A valid line that was cut short never passes for a different record.
-- **A record is used** exactly when it has the date that was asked for, or that date's month and day if it's a median. A line is listed as rejected exactly when it isn't a record, a comment or blank.
+- **A record is used** exactly when it has the date of a day in the window, or that day's month and day if it's a median, and it's used for that day alone. A line is listed as rejected exactly when it isn't a record, a comment or blank.
 - **A line of the basins file** adds its stations to its basin, and changes no other. A bad line is refused, and reading the file then fails. Which spellings are the same basin's name is only tested.
 - **A record that's used is sent** once to the place of each basin that lists its station, and to no other. Those basins are made with just the stations that were listed for them, and the table's figures are read only after every file has been.
-- **After any number of records,** a station holds its last correction, or else its last value, and its last median. "Last" goes by file and line, so the order of arrival makes no difference. A value is replaced, and never added to.
-- **A basin's two sums** are over exactly the stations that have both values, each taken once. Those are the stations that it lists as counted. It lists every other one as left out, for just the values that it lacks.
+- **After any number of records,** a station holds, for each day, its last correction, or else its last value, and its last median. "Last" goes by file and line, so the order of arrival makes no difference. A value is replaced, and never added to.
+- **A station counts** exactly when some day has a value and a median to go with it, and then by the nearest such day, or the earlier of two. Basins that got the same records for it, in any order, count it by the same day, value and median.
+- **A wider window** has the narrower one's records, on the same days, and adds only farther ones. Farther records never drop a station that was counted, or change its day, its value or its median.
+- **A basin's two sums** are over exactly the stations that count, each with its one value and that value's median. Those are the stations that it lists as counted, each with its day. It lists every other one as left out, for the reason that's given above.
 - **The index** is the nearest whole percentage, with a half rounded up, and is absent exactly when the median sum is zero.
-- **A basin's rows** have its index, its sums and its two lists of stations, each under its own heading. The Counted column has a lone dash only if no station was counted.
+- **A basin's rows** have its index, its sums and its two lists of stations, each under its own heading. A counted station has its day after its id exactly when that isn't the date. The Counted column has a lone dash only if no station was counted.
 
 The proofs take one function at a time, and say nothing of a run that panics. The compiler also checks that the basins are only reached through two functions. That those hold the locks for the whole step is only tested.
 
 Only tested:
-- That nobody sees a record half applied, and that concurrent records and corrections act as if they came one at a time. These run under many simulated orders of tasks, with a station that's in three basins.
-- That no table is printed when an option is repeated.
+- That nobody sees a record half applied, even one that moves a station to another day, and that concurrent records and corrections act as if they came one at a time. These run under many simulated orders of tasks, with a station that's in three basins.
+- That no table is printed when an option is repeated, or DAYS isn't from 0 to 15.
 - That the networks are read at the same time, which is tried with two named pipes, and that a run with more pipes than cores finishes if they're filled in order.
 - The joins between the proved parts: passing on the options, splitting each file into lines and passing on every one, installing the basins at the places that records are sent to, and joining their rows into the printed table.
 - The order of a basin's stations, which reason is given for a rejected line, the stations that are named as in no basin, the wording of messages, and the exit codes.
 
-For those last two groups, the command's exit code and every byte of its output are compared with a simple model's, on generated basins files, dates and networks, which have bad lines, mixed line ends and look-alike basin names too. Wrong or repeated options, a wrong basins file and failures to read or write are tried by fixed cases and simulated faults.
+For those last two groups, the command's exit code and every byte of its output are compared with a simple model's, on generated basins files, dates, windows and networks, which have bad lines, mixed line ends and look-alike basin names too. Wrong or repeated options, a wrong basins file and failures to read or write are tried by fixed cases and simulated faults.
 
 Checked at run time: that a basin is only given its own stations' records, and that its sums fit in their 128-bit integers.
