@@ -1,7 +1,10 @@
 # Notes
 
+## Open questions about the spec
+- **Should a withdrawal take out a station that counts by a nearer day?** Say that a station has a value and a median for the date, April 1, and is withdrawn for March 29. With `--within 0` it counts, since the withdrawal is outside the window. With `--within 5`, the ticket on withdrawals would take it out, but rule 12 says that widening the window never drops a counted station. That ticket doesn't name rule 12, so the rule is kept, and the station still counts by April 1. To take it out, withdraw it for the date. If any withdrawal in the window should do that, rule 12 needs an exception.
+
 ## Rules that must always hold
-1. A station is in a basin's current sum exactly when it's in its median sum, which is when a day in the window has a value and a median to go with it: that day's own, or else the date's.
+1. A station is in a basin's current sum exactly when it's in its median sum, which is when a day in the window has a value and a median to go with it: that day's own, or else the date's. That day has to be nearer to the date than any day for which the station is withdrawn.
 2. Nobody who reads the basins sees a record half applied: not one sum without the other, nor one of a station's basins without the rest, even when the record moves the station to another day.
 3. A correction replaces the station's earlier value for its own day, and never adds to it or touches another day's.
 4. The same files give the same table, whichever task runs first.
@@ -9,21 +12,24 @@
 6. A line gives a whole record or is rejected. A line that was cut short never passes for a smaller value.
 7. Every station of a basin is shown once, as counted or as left out.
 8. A record is used exactly when it's for a day in the window, and then it reaches each of its station's basins, and no other.
-9. A station that's left out is shown as lacking a median if it has any value in the window. Otherwise it lacks a current value, and a median too unless it has one for the date itself.
+9. A station that's left out is shown as withdrawn if it's withdrawn for any day in the window. If not, it's shown as lacking a median if it has any value in the window. Otherwise it lacks a current value, and a median too unless it has one for the date itself.
 10. A table is never printed when an option was given more than once.
 11. A counted station adds exactly one day's value and that value's median, the same pair in all of its basins. The day is the nearest to the date that has such a pair, and the earlier of two that are equally near.
 12. Widening the window never drops a station that was counted, and never changes its day, its value or its median.
 13. Without `--within`, or with `--within 0`, the window is the date alone.
+14. A value for a day that's withdrawn never reaches a sum, in any basin, whatever the order of the lines and files.
+15. A withdrawal for a day in the window takes its station out, unless the station counts by a day that's nearer to the date (rule 12). It never falls back on a day that's as near or farther, and no value or correction undoes it.
+16. Files with no withdrawals give the table and the exit code that they gave before there were any.
 
 ## Other rules
 - Only one mistake in the command line is reported, so if several options are repeated, just the first repeat is named. Nothing after `--help` is read, so a repeat there, even of `--help`, gives the help and exit code 0.
 - DAYS may be written with a sign or leading zeros, so `+3` and `03` both mean 3.
 - A line ends with LF, CR LF or CR, and a file may mix them. A byte-order mark is skipped at the start of a file. Further down a network's file, its line is rejected.
 - A station id means the same station in every network, and capitals matter.
-- Stations that have a value or a median for any day in the window but are in no basin are named on standard error, since that's how a mistyped id shows. They don't change the exit code.
+- Stations that have a value, a median or a withdrawal for any day in the window but are in no basin are named on standard error, since that's how a mistyped id shows. They don't change the exit code.
 - A bad line is reported even if it's for a day outside the window or for a station that's in no basin.
 - An amount with a sign or a fraction is rejected, so a marker for "missing" such as -99.9 never counts. Zero is a value. No amount is refused as implausible, up to 2^63 - 1.
-- A correction always gives millimetres, and can't withdraw a value.
+- A correction always gives millimetres, and can't withdraw a value. Only a `withdrawn` line does that.
 - A correction counts even if there was no earlier value. To change a median, write a later one.
 - February 29 needs its own median, or the date's. In a year that has no February 29, a median for it isn't used.
 - Dates run from 0000-01-01 to 9999-12-31, and a window stops there too.
