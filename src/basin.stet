@@ -1,8 +1,8 @@
 // One basin's stations, and the two sums that its index comes from.
-import ./day { Offset, Reading }
+import ./day { Offset }
 import ./percent { Total }
 import ./record { Millimetres, StationId }
-import ./station { Lack, Station, is_missing, is_paired }
+import ./station { Lack, Station, Update, is_missing, is_paired }
 
 pub type Basin {
   pub readonly name: Text,
@@ -15,10 +15,11 @@ pub type Basin {
   claim @current_sum == @stations.values().sum(each => current_if_paired(each))
   claim @median_sum == @stations.values().sum(each => median_if_paired(each))
 
-  // After any number of readings, a station holds each day's last correction, or else last value.
-  claim every id, held in @stations { station.holds_last(held, readings_for(id, @received)) }
+  // After any number of updates, a station holds each day's last correction, or else last value,
+  // and its nearest withdrawal.
+  claim every id, held in @stations { station.holds_last(held, updates_for(id, @received)) }
 
-pub data Delivery { id: StationId, reading: Reading }
+pub data Delivery { id: StationId, update: Update }
 pub data Counted { id: StationId, offset: Offset }
 pub data LeftOut { id: StationId, lack: Lack }
 
@@ -51,12 +52,12 @@ pub fn Basin.new(name: Str, members: [StationId]) -> Basin {
   Basin { name, stations }
 }
 
-pub fn Basin.apply(edit self, id: StationId, reading: Reading) {
+pub fn Basin.apply(edit self, id: StationId, update: Update) {
   require @stations.has(id)
 
   claim @name == old @name
-  claim @received == old @received + [Delivery { id, reading }]
-  claim station.has_received((old @stations)[id], @stations[id], reading)
+  claim @received == old @received + [Delivery { id, update }]
+  claim station.has_received((old @stations)[id], @stations[id], update)
   claim every other: StationId {
     other == id or @stations.get(other) == (old @stations).get(other)
   }
@@ -64,12 +65,12 @@ pub fn Basin.apply(edit self, id: StationId, reading: Reading) {
   edit held = @stations[id]
   spec earlier = held
   removed = share_of(held)
-  held.receive(reading)
-  proof station.receive_keeps_last(earlier, held, readings_for(id, @received), reading)
+  held.receive(update)
+  proof station.receive_keeps_last(earlier, held, updates_for(id, @received), update)
   added = share_of(held)
   @current_sum += added.current - removed.current
   @median_sum += added.median - removed.median
-  @received = proof_only(@received + [Delivery { id, reading }])
+  @received = proof_only(@received + [Delivery { id, update }])
 }
 
 pub fn Basin.summary(self) -> Summary {
@@ -108,8 +109,8 @@ pub fn Basin.summary(self) -> Summary {
   Summary { name: @name, current_sum: @current_sum, median_sum: @median_sum, counted, left_out }
 }
 
-spec fn readings_for(id: StationId, received: [Delivery]) -> [Reading] {
-  received.filter(each => each.id == id).map(each => each.reading)
+spec fn updates_for(id: StationId, received: [Delivery]) -> [Update] {
+  received.filter(each => each.id == id).map(each => each.update)
 }
 
 spec fn current_if_paired(station: Station) -> Int { station.pair()?.current else 0 }

@@ -1,8 +1,8 @@
-import ./day { Position }
+import ./day { Position, Reading }
 import ./record { Kind }
 
-fn reading(line: Int, kind: Kind, millimetres: Millimetres, offset: Offset = 0) -> Reading {
-  Reading { kind, offset, millimetres, position: Position { file: 0, line } }
+fn reading(line: Int, kind: Kind, millimetres: Millimetres, offset: Offset = 0) -> Update {
+  :reading(Reading { kind, offset, millimetres, position: Position { file: 0, line } })
 }
 
 fn Basin.sums(self) -> (Total, Total) { (@current_sum, @median_sum) }
@@ -37,6 +37,19 @@ test "both sums follow a station as later records move it to other days" {
   basin.apply("A", reading(6, :correction, 99, offset: -3))
   expect basin.sums() == (10, 100)
   expect basin.summary().counted == [Counted { id: "A", offset: 1 }]
+}
+
+test "a withdrawal takes a station out of both sums, and a correction doesn't put it back" {
+  var basin = Basin("Animas", ["A", "B"])
+  basin.apply("A", reading(1, :current, 350))
+  basin.apply("A", reading(2, :median, 300))
+  basin.apply("B", reading(3, :current, 9999))
+  basin.apply("B", reading(4, :median, 500))
+  basin.apply("B", :withdrawal(0))
+  expect basin.sums() == (350, 300)
+  basin.apply("B", reading(5, :correction, 470))
+  expect basin.sums() == (350, 300)
+  expect basin.summary().left_out == [LeftOut { id: "B", lack: :withdrawn }]
 }
 
 test "a summary lists each station once, and zero counts as a value" {

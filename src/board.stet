@@ -2,23 +2,23 @@
 // when their stations have a basin in common.
 import ./basin { Basin, Delivery, Summary }
 import ./catalog { Catalog }
-import ./day { Reading }
 import ./record { StationId }
+import ./station { Update }
 
 // A list of Slots provides this port, and `place` chooses among them. Call it only through a Board,
 // whose atomic blocks keep the basins in step with each other.
 pub port Basins {
-  apply(place: Int, id: StationId, reading: Reading)
+  apply(place: Int, id: StationId, update: Update)
   summary(place: Int) readonly -> Summary
 }
 
 pub locked type Slot { basin: Basin }
 
 pub Slot is Basins {
-  fn apply(edit self, _place: Int, id: StationId, reading: Reading) {
-    claim @basin.received == (old @basin).received + [Delivery { id, reading }]
+  fn apply(edit self, _place: Int, id: StationId, update: Update) {
+    claim @basin.received == (old @basin).received + [Delivery { id, update }]
 
-    @basin.apply(id, reading)
+    @basin.apply(id, update)
   }
 
   fn summary(self, _place: Int) -> Summary {
@@ -36,7 +36,7 @@ pub type Board {
 }
   claim @basin_count == @catalog.basins.size and @catalog.is_indexed_by(@places)
 
-// Returns the catalog's basins, which have had no readings yet, and the board that leads to them.
+// Returns the catalog's basins, which have had no updates yet, and the board that leads to them.
 pub fn set_up(catalog: Catalog) -> (Board, List<Slot>) {
   claim identical(result.0.catalog, catalog)
   claim result.1.size == catalog.basins.size
@@ -55,13 +55,13 @@ pub fn set_up(catalog: Catalog) -> (Board, List<Slot>) {
   (board, catalog.basins.map((name, members) => Slot { basin: Basin(name, members) }))
 }
 
-// Applies the reading to all of the station's basins as one step. Returns false if it's in none.
-pub fn Board.post(self, id: StationId, reading: Reading) -> Bool {
+// Applies the update to all of the station's basins as one step. Returns false if it's in none.
+pub fn Board.post(self, id: StationId, update: Update) -> Bool {
   claim result == any place in 0..@catalog.basins.size { @catalog.lists(place, id) }
 
-  // Each of the station's basins gets this reading once, and no other basin gets anything.
+  // Each of the station's basins gets this update once, and no other basin gets anything.
   claim before Basins.apply(place, to, sent) {
-    @catalog.lists(place, id) and to == id and sent == reading
+    @catalog.lists(place, id) and to == id and sent == update
   }
 
   claim places_reached() == (@places.get(id) else [])
@@ -71,7 +71,7 @@ pub fn Board.post(self, id: StationId, reading: Reading) -> Bool {
 
   places = @places.get(id) else return false
   atomic Basins[..places] {
-    for place in places { Basins.apply(place, id, reading) }
+    for place in places { Basins.apply(place, id, update) }
   }
 
   true

@@ -1,7 +1,7 @@
 import concurrency_check { Call, Timing }
 import cores
 import sim
-import ./day { Position }
+import ./day { Position, Reading }
 import ./record { Kind }
 
 // Each station's amounts fill one decimal digit, so a sum shows which stations are in it.
@@ -29,7 +29,7 @@ fn three_basins() -> Catalog {
 fn send(board: Board, post: Post, position: Position) {
   millimetres = post.amount * post.site.digit
   reading = Reading { kind: post.kind, offset: post.offset, millimetres, position }
-  expect board.post(post.site.id, reading)
+  expect board.post(post.site.id, :reading(reading))
 }
 
 fn share_in(sum: i128, site: Site) -> Int { Int(sum / site.digit % 10) }
@@ -60,7 +60,8 @@ test "a station that's in no basin changes nothing" {
   with Basins = take basins {
     before = board.snapshot()
     position = Position { file: 0, line: 1 }
-    expect not board.post("X", Reading { kind: :current, offset: 0, millimetres: 1, position })
+    reading = Reading { kind: :current, offset: 0, millimetres: 1, position }
+    expect not board.post("X", each(Update.reading(reading), Update.withdrawal(0)))
     expect board.snapshot() == before
   }
 }

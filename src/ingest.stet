@@ -87,10 +87,11 @@ fn read_network(board: Board, window: Window, file_index: Int, path: Path) -> Un
 fn use_line(board: Board, window: Window, position: Position, line: [u8], edit unused: Unused) {
   // Nothing is posted but the line's own record, once, and only if it's for a day in the window.
   claim Board.post.calls.size <= 1
-  claim before Board.post(_, id, reading) {
+  claim before Board.post(_, id, update) {
     record.parse(line) returns written
       and window.offset_of(written.when) is some(offset)
       and id == written.station
+      and update is :reading(reading)
       and reading
         == Reading { kind: written.kind, offset, millimetres: written.millimetres, position }
   }
@@ -115,5 +116,5 @@ fn use_line(board: Board, window: Window, position: Position, line: [u8], edit u
 
   offset = window.offset_of(parsed.when) else return
   reading = Reading { kind: parsed.kind, offset, millimetres: parsed.millimetres, position }
-  if not board.post(parsed.station, reading) { unused.in_no_basin.add(parsed.station) }
+  if not board.post(parsed.station, :reading(reading)) { unused.in_no_basin.add(parsed.station) }
 }

@@ -2,8 +2,14 @@
 import ./day { Day, Offset, Reading }
 import ./record { Millimetres }
 
+// What one record says about a station.
+pub type Update = reading(Reading) | withdrawal(Offset)
+
+// How many days from the date a day is, on either side.
+pub type Distance = Int where 0 <= it <= 15
+
 // Every day's readings are kept, since one that arrives later may make any day the one to count by.
-pub data Station { days: Map<Offset, Day> = Map() }
+pub data Station { days: Map<Offset, Day> = Map(), nearest_withdrawal: Distance? = none }
 
 // One day's value, and the median that goes with it.
 pub data Pair { offset: Offset, current: Millimetres, median: Millimetres }
@@ -12,14 +18,24 @@ pub table Lack | message: Str {
   current      | "no current value"
   median       | "no median"
   both         | "no current value or median"
+  withdrawn    | "withdrawn"
 }
 
 pub fn Station.on(self, offset: Offset) -> Day { @days.get(offset) else Day {} }
 
-pub fn Station.receive(edit self, reading: Reading) {
-  claim has_received(old self, self, reading)
+pub fn Station.receive(edit self, update: Update) {
+  claim has_received(old self, self, update)
 
-  @days[reading.offset] = @on(reading.offset).after(reading)
+  match update {
+    :reading(reading) => @days[reading.offset] = @on(reading.offset).after(reading)
+    :withdrawal(offset) => if not @is_ruled_out(offset) { @nearest_withdrawal = offset.abs() }
+  }
+}
+
+// A withdrawal rules out its own day, and every day that's as far from the date or farther. It has
+// to spare the nearer days, or widening the window to take it in would drop a counted station.
+fn Station.is_ruled_out(self, offset: Offset) -> Bool {
+  @nearest_withdrawal is some(distance) and offset.abs() >= distance
 }
 
 // Returns what the station counts by, or none if it's left out.
@@ -31,7 +47,7 @@ pub fn Station.pair(self) -> Pair? {
 
   var nearest: Pair? = none
   for offset, day in @days {
-    invariant if nearest is some(held) { is_one_days(self, held) }
+    invariant if nearest is some(held) { is_one_days(self, held) and is_spared(self, held.offset) }
     invariant every seen: Offset {
       if can_count(self, seen) and not _rest.has(seen) {
         nearest is some(held) and gives_way(seen, held.offset)
@@ -39,6 +55,7 @@ pub fn Station.pair(self) -> Pair? {
     }
 
     if nearest is some(held) and not is_preferred(offset, held.offset) { continue }
+    if @is_ruled_out(offset) { continue }
     current = day.current else continue
     median = day.median else @on(0).median else continue
     nearest = Pair { offset, current: current.millimetres, median: median.millimetres }
@@ -56,14 +73,24 @@ fn is_preferred(offset: Offset, other: Offset) -> Bool {
 pub fn Station.lack(self) -> Lack {
   claim is_missing(self, result)
 
+  if @nearest_withdrawal is not none { return :withdrawn }
   if @days.any((_, day) => day.current is not none) { return :median }
   if @on(0).median is none { :both } else { :current }
 }
 
-// Whether the day has a value, and either it or the date has a median.
+// Whether the day has a value, either it or the date has a median, and it's nearer to the date than
+// any withdrawal.
 spec fn can_count(station: Station, offset: Offset) -> Bool {
   station.on(offset).current is not none
     and (station.on(offset).median is not none or station.on(0).median is not none)
+    and is_spared(station, offset)
+}
+
+spec fn is_spared(station: Station, offset: Offset) -> Bool {
+  match station.nearest_withdrawal {
+    some(distance) => -distance < offset < distance
+    none => true
+  }
 }
 
 pub spec fn is_paired(station: Station) -> Bool {
@@ -72,7 +99,7 @@ pub spec fn is_paired(station: Station) -> Bool {
 
 // Whether the pair is one day's, and every other day that could count gives way to that one.
 spec fn counts_by(station: Station, pair: Pair) -> Bool {
-  is_one_days(station, pair) and every other: Offset {
+  is_one_days(station, pair) and is_spared(station, pair.offset) and every other: Offset {
     if can_count(station, other) { gives_way(other, pair.offset) }
   }
 }
@@ -91,89 +118,120 @@ spec fn gives_way(other: Offset, chosen: Offset) -> Bool {
 
 pub spec fn is_missing(station: Station, lack: Lack) -> Bool {
   has_value = any offset: Offset { station.on(offset).current is not none }
+  is_withdrawn = station.nearest_withdrawal is not none
   match lack {
-    :median => has_value
-    :current => not has_value and station.on(0).median is not none
-    :both => not has_value and station.on(0).median is none
+    :withdrawn => is_withdrawn
+    :median => not is_withdrawn and has_value
+    :current => not is_withdrawn and not has_value and station.on(0).median is not none
+    :both => not is_withdrawn and not has_value and station.on(0).median is none
   }
 }
 
-// Whether the reading has changed its own day, and no other.
-pub spec fn has_received(earlier: Station, later: Station, reading: Reading) -> Bool {
-  every offset: Offset {
-    held = earlier.on(offset)
-    later.on(offset) == if offset == reading.offset { held.after(reading) } else { held }
+// Whether a reading has changed its own day and nothing else, or a withdrawal has changed no day.
+pub spec fn has_received(earlier: Station, later: Station, update: Update) -> Bool {
+  match update {
+    :reading(reading) => later.nearest_withdrawal == earlier.nearest_withdrawal
+      and every offset: Offset {
+        held = earlier.on(offset)
+        later.on(offset) == if offset == reading.offset { held.after(reading) } else { held }
+      }
+    :withdrawal(withdrawn) => {
+      distance = withdrawn.abs()
+      later.nearest_withdrawal == min(distance, earlier.nearest_withdrawal else distance)
+        and every offset: Offset { later.on(offset) == earlier.on(offset) }
+    }
   }
 }
 
-// Whether each day holds the last of its own readings.
-pub spec fn holds_last(station: Station, readings: [Reading]) -> Bool {
-  every offset: Offset {
-    day.holds_last(station.on(offset), readings_on(offset, readings))
+// Whether each day holds the last of its own readings, and the station its nearest withdrawal.
+pub spec fn holds_last(station: Station, updates: [Update]) -> Bool {
+  holds_nearest_withdrawal(station, updates) and every offset: Offset {
+    day.holds_last(station.on(offset), readings_on(offset, updates))
   }
 }
 
-spec fn readings_on(offset: Offset, readings: [Reading]) -> [Reading] {
-  readings.filter(each => each.offset == offset)
+spec fn holds_nearest_withdrawal(station: Station, updates: [Update]) -> Bool {
+  match station.nearest_withdrawal {
+    none => every each in updates { each is not :withdrawal(_) }
+    some(distance) => (updates.has(:withdrawal(distance)) or updates.has(:withdrawal(-distance)))
+      and every each in updates { each is not :withdrawal(_) or distance_of(each) >= distance }
+  }
+}
+
+spec fn distance_of(update: Update) -> Int {
+  match update {
+    :reading(reading) => reading.offset.abs()
+    :withdrawal(offset) => offset.abs()
+  }
+}
+
+spec fn readings_in(updates: [Update]) -> [Reading] {
+  updates.filter_map(each => if each is :reading(reading) { reading } else { none })
+}
+
+spec fn readings_on(offset: Offset, updates: [Update]) -> [Reading] {
+  readings_in(updates).filter(each => each.offset == offset)
 }
 
 pub proof fn receive_keeps_last(
   earlier: Station,
   later: Station,
-  readings: [Reading],
-  reading: Reading,
+  updates: [Update],
+  update: Update,
 ) {
-  require holds_last(earlier, readings), has_received(earlier, later, reading)
+  require holds_last(earlier, updates), has_received(earlier, later, update)
 
-  claim holds_last(later, readings + [reading])
+  claim holds_last(later, updates + [update])
 
-  day.after_keeps_last(earlier.on(reading.offset), readings_on(reading.offset, readings), reading)
+  if update is :reading(reading) {
+    day.after_keeps_last(earlier.on(reading.offset), readings_on(reading.offset, updates), reading)
+  }
 }
 
-// Two basins that get a station's readings in different orders count it by the same pair, or leave
+// Two basins that get a station's updates in different orders count it by the same pair, or leave
 // it out for the same reason.
 pub proof fn any_arrival_order_gives_one_pair(
   a: Station,
-  a_readings: [Reading],
+  a_updates: [Update],
   b: Station,
-  b_readings: [Reading],
+  b_updates: [Update],
 ) {
-  require holds_last(a, a_readings), holds_last(b, b_readings)
-  require is_permutation(a_readings, b_readings), are_written_apart(a_readings)
+  require holds_last(a, a_updates), holds_last(b, b_updates)
+  require is_permutation(a_updates, b_updates), are_written_apart(readings_in(a_updates))
 
   claim a.pair() == b.pair() and a.lack() == b.lack()
 
   prove every offset: Offset { a.on(offset) == b.on(offset) } by {
     day.any_arrival_order_is_ignored(
       a.on(offset),
-      readings_on(offset, a_readings),
+      readings_on(offset, a_updates),
       b.on(offset),
-      readings_on(offset, b_readings),
+      readings_on(offset, b_updates),
     )
   }
 }
 
 // A station that counts by its readings within some reach of the date keeps its day, its value and
-// its median, whatever readings it gets from farther away.
+// its median, whatever readings or withdrawals it gets from farther away.
 pub proof fn widening_keeps_the_pair(
   narrow: Station,
   wide: Station,
-  readings: [Reading],
+  updates: [Update],
   reach: Size,
 ) {
-  require holds_last(narrow, readings.filter(each => each.offset.abs() <= reach))
-  require holds_last(wide, readings), are_written_apart(readings)
+  require holds_last(narrow, updates.filter(each => distance_of(each) <= reach))
+  require holds_last(wide, updates), are_written_apart(readings_in(updates))
 
   claim if narrow.pair() is some(pair) { wide.pair() == pair }
 
-  spec near = readings.filter(each => each.offset.abs() <= reach)
+  spec near = updates.filter(each => distance_of(each) <= reach)
   prove every offset: Offset {
     narrow.on(offset) == if offset.abs() <= reach { wide.on(offset) } else { Day {} }
   } by {
     prove day.holds_last(narrow.on(offset), readings_on(offset, near))
     if offset.abs() <= reach {
-      prove readings_on(offset, near) == readings_on(offset, readings)
-      spec own = readings_on(offset, readings)
+      prove readings_on(offset, near) == readings_on(offset, updates)
+      spec own = readings_on(offset, updates)
       day.any_arrival_order_is_ignored(narrow.on(offset), own, wide.on(offset), own)
     } else {
       prove readings_on(offset, near).is_empty()

@@ -1,25 +1,34 @@
 import ./day { Position }
 import ./record { Kind }
 
-// The records are written in this order, and may arrive in it or in the opposite one.
-fn station_with(records: [(Kind, Offset, Millimetres)], is_reversed: Bool) -> Station {
-  var readings = List<Reading>(), station = Station {}
+// The records are written in this order and then the withdrawals. They may arrive in that order or
+// in the opposite one.
+fn station_with(
+  records: [(Kind, Offset, Millimetres)],
+  withdrawn: [Offset],
+  is_reversed: Bool,
+) -> Station {
+  var updates = List<Update>(), station = Station {}
   for line, (kind, offset, millimetres) in records {
-    readings.push(Reading { kind, offset, millimetres, position: Position { file: 0, line } })
+    position = Position { file: 0, line }
+    updates.push(:reading(Reading { kind, offset, millimetres, position }))
   }
 
-  if is_reversed { readings.reverse() }
-  for reading in readings { station.receive(reading) }
+  for offset in withdrawn { updates.push(:withdrawal(offset)) }
+  if is_reversed { updates.reverse() }
+  for update in updates { station.receive(update) }
   station
 }
 
-fn expect_pair(records: [(Kind, Offset, Millimetres)], pair: Pair) {
-  for is_reversed in [false, true] { expect station_with(records, is_reversed).pair() == pair }
+fn expect_pair(records: [(Kind, Offset, Millimetres)], pair: Pair, withdrawn: [Offset] = []) {
+  for is_reversed in [false, true] {
+    expect station_with(records, withdrawn, is_reversed).pair() == pair
+  }
 }
 
-fn expect_lack(records: [(Kind, Offset, Millimetres)], lack: Lack) {
+fn expect_lack(records: [(Kind, Offset, Millimetres)], lack: Lack, withdrawn: [Offset] = []) {
   for is_reversed in [false, true] {
-    station = station_with(records, is_reversed)
+    station = station_with(records, withdrawn, is_reversed)
     expect station.pair() is none and station.lack() == lack
   }
 }
@@ -66,4 +75,25 @@ test "a nearer value that has no median doesn't hide a farther pair" {
     current: 60,
     median: 80,
   })
+}
+
+test "a withdrawal is the reason, whatever else the station has or lacks" {
+  offset = each(0, -15, 15)
+  expect_lack([], :withdrawn, withdrawn: [offset])
+  expect_lack([(each(Kind.all), 0, 1)], :withdrawn, withdrawn: [offset])
+  expect_lack([(:median, 0, 2), (:correction, offset, 1)], :withdrawn, withdrawn: [offset, offset])
+}
+
+test "a withdrawn station doesn't fall back on a day that's as near or farther" {
+  expect_lack([(:median, 0, 2), (:current, each(-3, -2, 2, 3), 1)], :withdrawn, [each(-2, 2)])
+}
+
+test "a station keeps a day that's nearer than its withdrawal, as a narrower window would" {
+  offset = each(-1, 0, 1)
+  pair = Pair { offset, current: 1, median: 2 }
+  expect_pair([(:median, 0, 2), (:current, offset, 1)], pair, withdrawn: [each(-2, 2)])
+}
+
+test "a farther withdrawal doesn't lift a nearer one" {
+  expect_lack([(:median, 0, 2), (:current, 2, 1)], :withdrawn, withdrawn: [-1, each(-5, 5)])
 }
