@@ -7,6 +7,7 @@ import ./board { Basins, Board, set_up }
 import ./catalog { Catalog, Problem }
 import ./day { Position, Reading }
 import ./record { Rejection, StationId }
+import ./station { Update }
 import ./window { Window }
 
 pub type BadCatalog = bad_line(number: Int, problem: Problem) | no_basins
@@ -91,9 +92,11 @@ fn use_line(board: Board, window: Window, position: Position, line: [u8], edit u
     record.parse(line) returns written
       and window.offset_of(written.when) is some(offset)
       and id == written.station
-      and update is :reading(reading)
-      and reading
-        == Reading { kind: written.kind, offset, millimetres: written.millimetres, position }
+      and match written.content {
+        :amount(kind, millimetres) =>
+          update == :reading(Reading { kind, offset, millimetres, position })
+        :withdrawal => update == :withdrawal(offset)
+      }
   }
 
   // No record for a day in the window is lost.
@@ -115,6 +118,10 @@ fn use_line(board: Board, window: Window, position: Position, line: [u8], edit u
   }
 
   offset = window.offset_of(parsed.when) else return
-  reading = Reading { kind: parsed.kind, offset, millimetres: parsed.millimetres, position }
-  if not board.post(parsed.station, :reading(reading)) { unused.in_no_basin.add(parsed.station) }
+  update: Update = match parsed.content {
+    :amount(kind, millimetres) => :reading(Reading { kind, offset, millimetres, position })
+    :withdrawal => :withdrawal(offset)
+  }
+
+  if not board.post(parsed.station, update) { unused.in_no_basin.add(parsed.station) }
 }

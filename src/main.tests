@@ -98,7 +98,7 @@ test "rejected lines are reported and change nothing, and the rest are used" wit
       stdout: corrected_table,
       stderr: """
         snowpack: late:2: the amount must be a whole number of millimetres, from 0 to 2^63 - 1
-        snowpack: late:4: expected STATION KIND DATE AMOUNT mm
+        snowpack: late:4: expected STATION KIND DATE AMOUNT mm, or STATION withdrawn DATE
 
         """,
     }
@@ -395,6 +395,180 @@ test "February 29 is one of a leap year's days" with scenarios {
 
         """,
     }
+  })
+}
+
+const two_courses = """
+  07M12 median 04-01 300 mm
+  07M12 current 2027-04-01 350 mm
+  08M07 median 04-01 200 mm
+  08M07 current 2027-04-01 190 mm
+  """
+
+const two_courses_table = """
+  Basin   Index  Current mm  Median mm  Counted  Left out
+  Animas   108%         540        500  07M12    -
+                                        08M07
+
+  """
+
+// The forecaster keeps the withdrawals in a file named mine.
+fn with_withdrawals(mine: Str, scene: fn()) {
+  with_tool(() => {
+    write_file("basins", "Animas = 07M12 08M07\n")
+    write_file("courses", two_courses)
+    write_file("mine", mine)
+    scene()
+  })
+}
+
+test "a withdrawn station is left out of each of its basins" with scenarios {
+  with_withdrawals("713:CO:SNTL  withdrawn  2027-04-01\n", () => {
+    write_file("basins", "Animas = 07M12 713:CO:SNTL\nDolores = 713:CO:SNTL 08M07\n")
+    write_file(
+      "automated",
+      """
+        713:CO:SNTL median 04-01 500 mm
+        713:CO:SNTL current 2027-04-01 9999 mm
+        """,
+    )
+    expect run_command("{options} courses automated mine") == CommandResult {
+      stdout: """
+        Basin    Index  Current mm  Median mm  Counted  Left out
+        Animas    117%         350        300  07M12    713:CO:SNTL (withdrawn)
+        Dolores    95%         190        200  08M07    713:CO:SNTL (withdrawn)
+
+        """,
+    }
+  })
+}
+
+test "nothing that's written later undoes a withdrawal, not even a second one" with scenarios {
+  with_withdrawals("713:CO:SNTL withdrawn 2027-04-01\n".repeat(2), () => {
+    write_file("basins", "Gila = 713:CO:SNTL\n")
+    write_file(
+      "automated",
+      """
+        713:CO:SNTL current 2027-04-01 9999 mm
+        713:CO:SNTL correction 2027-04-01 470 mm
+        713:CO:SNTL median 04-01 500 mm
+        """,
+    )
+    expect run_command("{options} mine automated") == CommandResult {
+      stdout: """
+        Basin  Index  Current mm  Median mm  Counted  Left out
+        Gila       -           0          0  -        713:CO:SNTL (withdrawn)
+
+        """,
+    }
+  })
+}
+
+test "a withdrawn station doesn't fall back on a farther day" with scenarios {
+  with_tool(() => {
+    write_file("basins", "Animas = 07M12 713:CO:SNTL 08M07\n")
+    write_file(
+      "courses",
+      """
+        07M12 median 04-01 300 mm
+        07M12 current 2027-03-29 330 mm
+        08M07 median 04-01 200 mm
+        08M07 current 2027-03-27 1900 mm
+        08M07 withdrawn 2027-03-27
+        """,
+    )
+    write_file(
+      "automated",
+      """
+        713:CO:SNTL median 04-01 500 mm
+        713:CO:SNTL current 2027-03-31 8800 mm
+        713:CO:SNTL current 2027-04-01 9999 mm
+        713:CO:SNTL withdrawn 2027-04-01
+        """,
+    )
+    expect run_command("{options} --within 5 courses automated") == CommandResult {
+      stdout: """
+        Basin   Index  Current mm  Median mm  Counted             Left out
+        Animas   110%         330        300  07M12 (2027-03-29)  713:CO:SNTL (withdrawn)
+                                                                  08M07 (withdrawn)
+
+        """,
+    }
+  })
+}
+
+test "a withdrawal for a day outside the window does nothing" with scenarios {
+  with_withdrawals("07M12 withdrawn 2026-04-01\n08M07 withdrawn 2027-02-01\n", () => {
+    expect run_command("{options} courses mine") == CommandResult { stdout: two_courses_table }
+  })
+}
+
+// This is rule 12 of NOTES.md, whose open question is about this case.
+test "widening the window to take in a withdrawal doesn't drop a counted station" with scenarios {
+  within = each(0, 2, 3, 15)
+  with_withdrawals("07M12 withdrawn 2027-03-29\n", () => {
+    expect run_command("{options} --within {within} courses mine")
+      == CommandResult { stdout: two_courses_table }
+  })
+}
+
+test "the reason is withdrawn, even if the station also lacks a value or a median" with scenarios {
+  mine = "A1 withdrawn 2027-04-01\nB2 withdrawn 2027-04-01\nC3 withdrawn 2027-04-01\n"
+  with_withdrawals(mine, () => {
+    write_file("basins", "Gila = 07M12 A1 B2 C3 D4\n")
+    write_file(
+      "courses",
+      """
+        07M12 median 04-01 300 mm
+        07M12 current 2027-04-01 350 mm
+        A1 current 2027-04-01 40 mm
+        B2 median 04-01 50 mm
+        """,
+    )
+    expect run_command("{options} courses mine") == CommandResult {
+      stdout: """
+        Basin  Index  Current mm  Median mm  Counted  Left out
+        Gila    117%         350        300  07M12    A1 (withdrawn)
+                                                      B2 (withdrawn)
+                                                      C3 (withdrawn)
+                                                      D4 (no current value or median)
+
+        """,
+    }
+  })
+}
+
+test "a bad withdrawal is rejected, and takes no station out" with scenarios {
+  mine = """
+    07M12 withdrawn 04-01
+    07M12 withdrawn 2027-02-30
+    07M12 withdrawn
+    07M12 withdrawn 2027-04-01 0 mm
+    08M07 withdrawn 2027-04-01
+    """
+  with_withdrawals(mine, () => {
+    expect run_command("{options} courses mine") == CommandResult {
+      exit_code: 1,
+      stdout: """
+        Basin   Index  Current mm  Median mm  Counted  Left out
+        Animas   117%         350        300  07M12    08M07 (withdrawn)
+
+        """,
+      stderr: """
+        snowpack: mine:1: the date must be a real one, written YYYY-MM-DD
+        snowpack: mine:2: the date must be a real one, written YYYY-MM-DD
+        snowpack: mine:3: expected STATION KIND DATE AMOUNT mm, or STATION withdrawn DATE
+        snowpack: mine:4: expected STATION KIND DATE AMOUNT mm, or STATION withdrawn DATE
+
+        """,
+    }
+  })
+}
+
+test "a withdrawal for a station that's in no basin is named" with scenarios {
+  with_withdrawals("08N07 withdrawn 2027-04-01\n", () => {
+    expect run_command("{options} courses mine")
+      == CommandResult { stdout: two_courses_table, stderr: "snowpack: mine: in no basin: 08N07\n" }
   })
 }
 

@@ -153,7 +153,7 @@ fn Entry.complaint(self) -> Str? {
   match try @twist {
     :other_year | :other_month | :other_day | :days_later(_) | :comment | :blank => none
     :not_utf8 => "the line isn't UTF-8"
-    :cut_short => "expected STATION KIND DATE AMOUNT mm"
+    :cut_short => "expected STATION KIND DATE AMOUNT mm, or STATION withdrawn DATE"
     :bad_station => "a station id isn't a lone -, and has only letters, digits and : - _ ."
     :bad_kind => "the kind must be current, correction or median"
     :bad_date if @word is :median => "a median's day must be a real one, written MM-DD"

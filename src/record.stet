@@ -3,6 +3,7 @@
 //     05K14S  current     2027-04-01  412 mm
 //     05K14S  correction  2027-04-01  398 mm
 //     05K14S  median      04-01       380 mm
+//     05K14S  withdrawn   2027-04-01
 import time { Date }
 
 const id_bytes = ascii_set_where(byte => byte.is_letter() or byte.is_digit() or ":-_.".has(byte))
@@ -12,14 +13,15 @@ pub type StationId = Text where is_station_id(it)
 pub type Millimetres = Int where 0 <= it
 pub type Kind = current | correction | median
 
-// A measurement is for one date, and a median is for the same day of every year.
+// A measurement or a withdrawal is for one date, and a median is for the same day of every year.
 pub type When = on(Date) | yearly(month: time.Month, day: time.Day)
 
-pub data Record { station: StationId, kind: Kind, when: When, millimetres: Millimetres }
+pub type Content = amount(kind: Kind, millimetres: Millimetres) | withdrawal
+pub data Record { station: StationId, when: When, content: Content }
 
 pub table Rejection | message: Str {
   not_utf8          | "the line isn't UTF-8"
-  bad_layout        | "expected STATION KIND DATE AMOUNT mm"
+  bad_layout        | "expected STATION KIND DATE AMOUNT mm, or STATION withdrawn DATE"
   bad_station       | "a station id isn't a lone -, and has only letters, digits and : - _ ."
   bad_kind          | "the kind must be current, correction or median"
   bad_date          | "the date must be a real one, written YYYY-MM-DD"
@@ -68,13 +70,20 @@ pub fn parse(line: [u8]) -> Record {
 }
 
 fn from_fields(fields: [Str]) -> Record {
+  if fields is [station, "withdrawn", date_word] {
+    if not is_station_id(station) { fail Rejection.bad_station }
+    when = parse_when(:current, date_word)  // Its date is written as a current value's is.
+    return Record { station, when, content: :withdrawal }
+  }
+
   // The unit comes last, so that a line that's cut off inside its amount is rejected.
   [station, kind_word, when_word, amount, "mm"] = fields else fail Rejection.bad_layout
+  if kind_word == "withdrawn" { fail Rejection.bad_layout }  // A withdrawal has no amount.
   if not is_station_id(station) { fail Rejection.bad_station }
   kind = Kind.from_name(kind_word) else fail Rejection.bad_kind
   when = parse_when(kind, when_word)
   millimetres = amount.parse_digits(10) else fail Rejection.bad_amount
-  Record { station, kind, when, millimetres }
+  Record { station, when, content: :amount(kind, millimetres) }
 }
 
 fn parse_when(kind: Kind, word: Str) -> When {
@@ -95,13 +104,16 @@ fn parse_when(kind: Kind, word: Str) -> When {
 // Whether the line is a way to write the record.
 pub spec fn spells(line: [u8], record: Record) -> Bool {
   fields = line.word_list()
-  is_utf8(line)
-    and fields.size == 5
-    and fields[0] == record.station
-    and fields[1] == record.kind.name
-    and spells_when(fields[2], record.kind, record.when)
-    and fields[3].parse_digits(10) == record.millimetres
-    and fields[4] == "mm"
+  is_utf8(line) and fields.size > 0 and fields[0] == record.station and match record.content {
+    :amount(kind, millimetres) => fields.size == 5
+      and fields[1] == kind.name
+      and spells_when(fields[2], kind, record.when)
+      and fields[3].parse_digits(10) == millimetres
+      and fields[4] == "mm"
+    :withdrawal => fields.size == 3
+      and fields[1] == "withdrawn"
+      and spells_when(fields[2], :current, record.when)
+  }
 }
 
 spec fn spells_when(word: [u8], kind: Kind, when: When) -> Bool {
@@ -138,8 +150,9 @@ pub spec fn is_ignored(line: [u8]) -> Bool {
 pub proof fn used_lines_have_the_date(line: [u8], date: Date) {
   claim if parse(line) returns record {
     written = line.word_list()[2]
+    is_median = record.content is :amount(:median, _)
     record.when.covers(date)
-      == if record.kind is :median { "{date}".bytes[5..] == written } else { "{date}" == written }
+      == if is_median { "{date}".bytes[5..] == written } else { "{date}" == written }
   }
 }
 
