@@ -665,10 +665,16 @@ test "any basins, date, window and lines give what the model does" (
   ends: LineEnds,
 ) with scenarios {
   expect_to_match_model(query, listings, networks, ends)
+
+  // Withdrawals would otherwise hide most of the stations' figures.
+  amounts = networks.map(entries => entries.filter(entry => entry.word is not :withdrawn))
+  expect_to_match_model(query, listings, amounts, ends)
 }
 
+type AmountWord = Word where it is not :withdrawn
+
 // These are all valid, and their amounts are small, so that they often compete and often tie.
-data Rival { site: Site, word: Word, is_for_another_day: Bool, millimetres: u8 }
+data Rival { site: Site, word: AmountWord, is_for_another_day: Bool, millimetres: u8 }
 
 fn Rival.entry(self) -> Entry {
   Entry {
@@ -694,7 +700,7 @@ test "the table matches a model that reads the files one by one" (networks: [Lis
 }
 
 // These crowd two stations' records into five days, so that days often compete and often tie.
-data Survey { is_course: Bool, word: Word, days_later: NearShift, millimetres: u8 }
+data Survey { is_course: Bool, word: AmountWord, days_later: NearShift, millimetres: u8 }
 type NearShift = Int where -2 <= it <= 2
 type NearReach = Int where 1 <= it <= 2
 
@@ -721,6 +727,32 @@ test "a crowded window at the turn of a month matches the model" (
   expect_to_match_model(query, overlapping_basins(), entries, [:lf])
 }
 
+// There are few of these, so that a nearer day is often left. Each may go on any line of any file.
+data Withdrawal { is_course: Bool, days_later: NearShift, file: u8, line: u8 }
+type Withdrawals = List<Withdrawal> where 1 <= it.size <= 3
+
+fn mix(networks: [List<Survey>], withdrawals: Withdrawals) -> List<List<Entry>> {
+  var entries = networks.map(surveys => surveys.map(Survey.entry))
+  for each in withdrawals {
+    site: Site = if each.is_course { :course } else { :a }
+    entry = Entry { site, word: :withdrawn, millimetres: 0, twist: :days_later(each.days_later) }
+    edit lines = entries[Int(each.file) % networks.size]
+    lines.insert(Int(each.line) % (lines.size + 1), entry)
+  }
+
+  entries
+}
+
+test "a crowded window with a few withdrawals matches the model" (
+  turn: Turn,
+  within: NearReach,
+  networks: [List<Survey>; 3],
+  withdrawals: Withdrawals,
+) with scenarios {
+  query = Query { date: Date.parse(turn.date) else panic("the date is valid"), within }
+  expect_to_match_model(query, overlapping_basins(), mix(networks, withdrawals), [:lf])
+}
+
 // Returns the words of the table's one row, which has a station's own figures and its day.
 fn row_within(days: Int) -> List<Text> {
   result = run_command("{options} --within {days} surveys")
@@ -728,15 +760,19 @@ fn row_within(days: Int) -> List<Text> {
   result.stdout.lines()[1].words().map(word => "{word}")
 }
 
-test "widening the window never drops or moves a station that was counted" (surveys: List<Survey>)
-    with scenarios {
+test "widening the window never drops or moves a station that was counted" (
+  surveys: List<Survey>,
+  withdrawals: Withdrawals,
+) with scenarios {
   date = Date { year: 2027, month: 4, day: 1 }
   with_tool(() => {
     write_file("basins", "Gila = a")
-    write_file("surveys", join_lines(surveys.map(each => each.entry().line(date)), [:lf]))
-    rows = [0, 1, 2, 15].map(row_within)
-    for at in 1..rows.size {
-      if rows[at - 1][4] == "a" { expect rows[at] == rows[at - 1] }
+    for entries in [surveys.map(Survey.entry), mix([surveys], withdrawals)[0]] {
+      write_file("surveys", join_lines(entries.map(entry => entry.line(date)), [:lf]))
+      rows = [0, 1, 2, 15].map(row_within)
+      for at in 1..rows.size {
+        if rows[at - 1][4] == "a" { expect rows[at] == rows[at - 1] }
+      }
     }
   })
 }

@@ -45,9 +45,10 @@ pub table Mark  | text: Str {
   soft_hyphen   | "\u{ad}"
 }
 
-pub type Word = current | correction | median
+pub type Word = current | correction | median | withdrawn
 
 // A line of a network's file. Unless it has a twist, it's a valid record for the date.
+// A withdrawal's millimetres are only written if its twist is a bad amount.
 pub data Entry { site: Site, word: Word, millimetres: Amount, twist: Twist? = none }
 pub type Amount = Int where 0 <= it
 
@@ -113,16 +114,19 @@ pub fn Entry.line(self, date: Date) -> List<u8> {
   id = @site.id
   word = @word.name
   when = @when(date)
-  whole = "{id} {word} {when} {@millimetres} mm"
+  amount = if @word is :withdrawn { "" } else { " {@millimetres} mm" }
+  whole = "{id} {word} {when}{amount}"
   match @twist else return copy whole.bytes {
     :other_year | :other_month | :other_day | :days_later(_) => copy whole.bytes
     :comment => concat([" # ", whole])
     :blank => concat([" \t"])
     :not_utf8 => concat([[0xff], whole])
+    :cut_short if @word is :withdrawn => concat(["{id} {word}"])
     :cut_short => concat(["{id} {word} {when} {@millimetres / 10}"])
-    :bad_station => concat(["{id}, {word} {when} {@millimetres} mm"])
-    :bad_kind => concat(["{id} {word}s {when} {@millimetres} mm"])
-    :bad_date => concat(["{id} {word} {when}0 {@millimetres} mm"])
+    :bad_station => concat(["{id}, {word} {when}{amount}"])
+    :bad_kind => concat(["{id} {word}s {when}{amount}"])
+    :bad_date => concat(["{id} {word} {when}0{amount}"])
+    :bad_amount if @word is :withdrawn => concat(["{whole} {@millimetres} mm"])
     :bad_amount => concat(["{id} {word} {when} -{@millimetres} mm"])
   }
 }
@@ -150,10 +154,12 @@ fn Entry.is_for(self, day: Date, date: Date) -> Bool {
 }
 
 fn Entry.complaint(self) -> Str? {
+  bad_layout = "expected STATION KIND DATE AMOUNT mm, or STATION withdrawn DATE"
   match try @twist {
     :other_year | :other_month | :other_day | :days_later(_) | :comment | :blank => none
     :not_utf8 => "the line isn't UTF-8"
-    :cut_short => "expected STATION KIND DATE AMOUNT mm, or STATION withdrawn DATE"
+    :cut_short => bad_layout
+    :bad_kind | :bad_amount if @word is :withdrawn => bad_layout
     :bad_station => "a station id isn't a lone -, and has only letters, digits and : - _ ."
     :bad_kind => "the kind must be current, correction or median"
     :bad_date if @word is :median => "a median's day must be a real one, written MM-DD"
@@ -216,14 +222,32 @@ fn History.pair(self, day: Date) -> (Date, Amount, Amount)? {
   (day, try @value(day), try (@last(:median, day) else @last(:median, @date)))
 }
 
+fn History.is_withdrawn(self, query: Query) -> Bool {
+  query.days().any(day => @last(:withdrawn, day) is not none)
+}
+
+// A withdrawal in the window takes the station out, except that widening a window never drops a
+// station that was counted. So each narrower window is tried first.
+fn History.counted_by(self, query: Query) -> (Date, Amount, Amount)? {
+  for within in 0..=(query.within else 0) {
+    narrower = Query { ..query, within }
+    if @is_withdrawn(narrower) { return none }
+    if narrower.days().filter_map(day => @pair(day)).first() is some(pair) { return pair }
+  }
+
+  none
+}
+
 fn basin_rows(query: Query, name: Str, sites: [Site], entries: [Entry]) -> List<List<Text>> {
   var current_sum: i128 = 0, median_sum: i128 = 0, counted = List<Text>(), left_out = List<Text>()
   for site in sites {
     history = History { entries: entries.filter(entry => entry.site == site), date: query.date }
-    if query.days().filter_map(day => history.pair(day)).first() is some((day, value, median)) {
+    if history.counted_by(query) is some((day, value, median)) {
       current_sum += value
       median_sum += median
       counted.push(if day == query.date { site.id } else { "{site.id} ({day})" })
+    } else if history.is_withdrawn(query) {
+      left_out.push("{site.id} (withdrawn)")
     } else if query.days().any(day => history.value(day) is not none) {
       left_out.push("{site.id} (no median)")
     } else if history.last(:median, query.date) is not none {
