@@ -1,6 +1,7 @@
 import concurrency_check { Call, Timing }
 import cores
 import sim
+import ./basin { LeftOut }
 import ./day { Position, Reading }
 import ./record { Kind }
 
@@ -119,21 +120,48 @@ test "at every step, a station that's moving to a nearer day has one day's pair 
   }
 }
 
-type Step = post(Post) | look
+fn withdraw_ridge(board: Board) {
+  expect board.post(Site.ridge.id, :withdrawal(0))
+  expect board.snapshot().all(each => (each.current_sum, each.median_sum) == (0, 0))
+}
+
+test "at every step, a station that's being withdrawn is in all of its basins or in none" {
+  (board, basins) = set_up(three_basins())
+  with Basins = take basins {
+    // Two tasks bring the station's days, while the third withdraws it for the date.
+    send_day(board, 1)
+    _ = sim.always(
+      () => is_moved_whole([Basins.summary(0), Basins.summary(1), Basins.summary(2)]),
+      () => simulate(only: [], () => cores.map([0, 1, 2], task => match task {
+        0 => send_day(board, -1)
+        1 => send_day(board, 0)
+        else => withdraw_ridge(board)
+      })),
+    )
+
+    expect board.snapshot().all(each => each.left_out.has(LeftOut { id: "R", lack: :withdrawn }))
+  }
+}
+
+type Step = post(Post) | withdraw(Site, NearOffset) | look
 type Steps = List<Step> where it.size <= 6
+type PostOrLook = Step where it is not :withdraw(_, _)
+type PostsAndLooks = List<PostOrLook> where it.size <= 6
 data Request { step: Step, position: Position }
 type Sums = List<(Int, Int)>
 type Calls = List<Call<Request, Sums>>
 
-// The model keeps every post, and works the sums out afresh for each look.
-type History = Map<(Int, Int), Post>
+// The model keeps every post and withdrawal, and works the sums out afresh for each look.
+data History { posts: Map<(Int, Int), Post> = Map(), withdrawn: Set<(Site, Int)> = Set() }
 
 fn latest(history: History, site: Site, kind: Kind, offset: Int) -> Int? {
-  rivals = history.filter((_, post) => (post.site, post.kind, post.offset) == (site, kind, offset))
-  history[try rivals.keys().max()].amount * site.digit
+  rivals =
+    history.posts.filter((_, post) => (post.site, post.kind, post.offset) == (site, kind, offset))
+  history.posts[try rivals.keys().max()].amount * site.digit
 }
 
 fn pair_on(history: History, site: Site, offset: Int) -> (Int, Int)? {
+  if history.withdrawn.any(each => each.0 == site and each.1.abs() <= offset.abs()) { return none }
   current = latest(history, site, :correction, offset) else latest(history, site, :current, offset)
   median = latest(history, site, :median, offset) else latest(history, site, :median, 0)
   (try current, try median)
@@ -156,7 +184,11 @@ fn expected_sums(history: History) -> Sums {
 fn fits(edit history: History, call: Call<Request, Sums>) -> Bool {
   match call.request.step {
     :post(post) => {
-      history[(call.request.position.file, call.request.position.line)] = post
+      history.posts[(call.request.position.file, call.request.position.line)] = post
+      true
+    }
+    :withdraw(site, offset) => {
+      history.withdrawn.add((site, offset))
       true
     }
     :look => call.result == expected_sums(history)
@@ -167,6 +199,10 @@ fn perform(board: Board, request: Request) -> Sums {
   match request.step {
     :post(post) => {
       send(board, post, request.position)
+      []
+    }
+    :withdraw(site, offset) => {
+      expect board.post(site.id, :withdrawal(offset))
       []
     }
     :look => board.snapshot().map(each => (Int(each.current_sum), Int(each.median_sum)))
@@ -180,10 +216,7 @@ fn run_script(board: Board, file: Int, steps: [Step]) -> Calls {
   })
 }
 
-test "ingests, corrections and looks match some sequential order" (
-  scripts: [Steps; 3],
-  offset: NearOffset,
-) {
+fn expect_some_sequential_order(scripts: [List<Step>], offset: NearOffset) {
   // The shared station starts with both values, so that most posts to it change what a look sees.
   // Its value may be from a day that a later post moves it away from.
   opening: Steps = [
@@ -199,6 +232,20 @@ test "ingests, corrections and looks match some sequential order" (
 
     merged = concurrency_check.merge(calls)
     expect merged.all(call => call.result is not none)
-    expect concurrency_check.find_violation(History(), merged, fits) is none
+    expect concurrency_check.find_violation(History {}, merged, fits) is none
   }
+}
+
+test "ingests, corrections and looks match some sequential order" (
+  scripts: [PostsAndLooks; 3],
+  offset: NearOffset,
+) {
+  expect_some_sequential_order(scripts.map(steps => steps.map<Step>(step => step)), offset)
+}
+
+test "withdrawals among them match some sequential order too" (
+  scripts: [Steps; 3],
+  offset: NearOffset,
+) {
+  expect_some_sequential_order(scripts.map(steps => copy steps[..]), offset)
 }
