@@ -99,7 +99,7 @@ pub proof fn any_arrival_order_is_ignored(
   b_readings: [Reading],
 ) {
   require holds_last(a, a_readings), holds_last(b, b_readings)
-  require is_permutation(a_readings, b_readings)
+  require every each: Reading { a_readings.has(each) == b_readings.has(each) }
   require every x in a_readings {
     every y in a_readings { x.position != y.position or x == y }
   }

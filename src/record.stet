@@ -167,7 +167,7 @@ pub proof fn cut_line_is_no_other_record(line: [u8], size: Size) {
   cut_keeps_earlier_words(line, size)
 }
 
-// Cutting a line can only change the last of the words that are left.
+// Cutting a line can only shorten the last of the words that are left.
 proof fn cut_keeps_earlier_words(line: [u8], size: Int) {
   require 0 <= size <= line.size
   decreases line.size
@@ -175,6 +175,9 @@ proof fn cut_keeps_earlier_words(line: [u8], size: Int) {
   spec left = line[..size].word_list()
   claim left.size <= line.word_list().size
   claim every at in 0..left.size - 1 { left[at] == line.word_list()[at] }
+  claim if left.size > 0 {
+    line.word_list()[left.size - 1].starts_with(left[left.size - 1])
+  }
 
   start = line[..size].word_start(0)
   if start < size {

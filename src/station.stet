@@ -166,10 +166,16 @@ spec fn distance_of(update: Update) -> Int {
 }
 
 spec fn readings_in(updates: [Update]) -> [Reading] {
+  claim every reading: Reading { result.has(reading) == updates.has(:reading(reading)) }
+
   updates.filter_map(each => if each is :reading(reading) { reading } else { none })
 }
 
 spec fn readings_on(offset: Offset, updates: [Update]) -> [Reading] {
+  claim every reading: Reading {
+    result.has(reading) == (reading.offset == offset and updates.has(:reading(reading)))
+  }
+
   readings_in(updates).filter(each => each.offset == offset)
 }
 
@@ -189,7 +195,7 @@ pub proof fn receive_keeps_last(
 }
 
 // Two basins that get a station's updates in different orders count it by the same pair, or leave
-// it out for the same reason.
+// it out for the same reason. Nor does it matter how many times a withdrawal was written.
 pub proof fn any_arrival_order_gives_one_pair(
   a: Station,
   a_updates: [Update],
@@ -197,7 +203,8 @@ pub proof fn any_arrival_order_gives_one_pair(
   b_updates: [Update],
 ) {
   require holds_last(a, a_updates), holds_last(b, b_updates)
-  require is_permutation(a_updates, b_updates), are_written_apart(readings_in(a_updates))
+  require every each: Update { a_updates.has(each) == b_updates.has(each) }
+  require are_written_apart(readings_in(a_updates))
 
   claim a.pair() == b.pair() and a.lack() == b.lack()
 
@@ -230,11 +237,43 @@ pub proof fn widening_keeps_the_pair(
   } by {
     prove day.holds_last(narrow.on(offset), readings_on(offset, near))
     if offset.abs() <= reach {
-      prove readings_on(offset, near) == readings_on(offset, updates)
-      spec own = readings_on(offset, updates)
-      day.any_arrival_order_is_ignored(narrow.on(offset), own, wide.on(offset), own)
+      prove every each: Reading {
+        readings_on(offset, near).has(each) == readings_on(offset, updates).has(each)
+      }
+
+      day.any_arrival_order_is_ignored(
+        narrow.on(offset),
+        readings_on(offset, near),
+        wide.on(offset),
+        readings_on(offset, updates),
+      )
     } else {
       prove readings_on(offset, near).is_empty()
+    }
+  }
+}
+
+// In whatever order the updates came, a station never counts by a day that's withdrawn, and doesn't
+// fall back on one that's as near or farther. If it's left out, the withdrawal is the reason given.
+pub proof fn withdrawn_value_never_counts(station: Station, updates: [Update], withdrawn: Offset) {
+  require holds_last(station, updates), updates.has(:withdrawal(withdrawn))
+
+  claim if station.pair() is some(pair) { pair.offset != withdrawn }
+  claim if station.pair() is some(pair) { pair.offset.abs() < withdrawn.abs() }
+  claim station.lack() == :withdrawn
+}
+
+// A station that nobody withdrew counts whenever a day has a value and a median to go with it, and
+// is never said to be withdrawn.
+pub proof fn only_a_withdrawal_takes_a_station_out(station: Station, updates: [Update]) {
+  require holds_last(station, updates)
+  require every offset: Offset { not updates.has(:withdrawal(offset)) }
+
+  claim station.lack() != :withdrawn
+  claim every offset: Offset {
+    day = station.on(offset)
+    if day.current is not none and (day.median else station.on(0).median) is not none {
+      station.pair() is some(pair) and gives_way(offset, pair.offset)
     }
   }
 }
