@@ -4,7 +4,7 @@
 - **Should a withdrawal take out a station that counts by a nearer day?** Say that a station has a value and a median for the date, April 1, and is withdrawn for March 29. With `--within 0` it counts, since the withdrawal is outside the window. With `--within 5`, the ticket on withdrawals would take it out, but rule 12 says that widening the window never drops a counted station. That ticket doesn't name rule 12, so the rule is kept, and the station still counts by April 1. To take it out, withdraw it for the date. If any withdrawal in the window should do that, rule 12 needs an exception.
 
 ## Rules that must always hold
-1. A station is in a basin's current sum exactly when it's in its median sum, which is when a day in the window has a value and a median to go with it: that day's own, or else the date's. That day has to be nearer to the date than any day for which the station is withdrawn.
+1. A station is in a basin's current sum exactly when it's in its median sum, which is when a day in the window has a value and a median to go with it: that day's own, or else the date's. That day has to be nearer to the date than every day for which the station is withdrawn.
 2. Nobody who reads the basins sees a record half applied: not one sum without the other, nor one of a station's basins without the rest, even when the record moves the station to another day.
 3. A correction replaces the station's earlier value for its own day, and never adds to it or touches another day's.
 4. The same files give the same table, whichever task runs first.

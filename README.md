@@ -11,7 +11,7 @@ Build it with `stet build`, and try it on the made-up files in example/:
     Dolores    94%         470        500  713:CO:SNTL  08M07 (no current value)
     Gila         -          12          0  08S01        -
 
-A station counts only if it has both a current value and a median. The index is rounded half up, and is `-` if the median sum is zero.
+A station counts only if it has both a current value and a median, and isn't [withdrawn](#withdrawing-a-station). The index is rounded half up, and is `-` if the median sum is zero.
 
 The options may come in any order, before or after the networks' files. An option that's given more than once is refused, even with the same value. A network's file may be named more than once, and counts at each place where it's named.
 
@@ -34,9 +34,30 @@ Here 08M07 was surveyed five days early, and uses its median for 04-01. 632:CO:S
 
 | Left out with | When the station has |
 |-|-|
+| `withdrawn` | a withdrawal in the window, whatever else it has or lacks |
 | `no median` | a value in the window, but no median to go with any |
 | `no current value` | no value in the window, but a median for the date |
 | `no current value or median` | no value in the window, and no median for the date |
+
+## Withdrawing a station
+
+When a station's reading is bad and nobody knows the true value, withdraw it with a line in any network's file. It has just these three fields:
+
+    713:CO:SNTL  withdrawn  2027-04-01
+
+A withdrawal for a day in the window takes the station out of both sums, in each of its basins:
+
+    $ tmp/main --date 2027-04-01 --basins example/basins.txt example/courses.txt example/automated.txt example/withdrawals.txt
+    Basin    Index  Current mm  Median mm  Counted  Left out
+    Animas    117%         350        300  07M12    632:CO:SNTL (no median)
+                                                    713:CO:SNTL (withdrawn)
+    Dolores      -           0          0  -        713:CO:SNTL (withdrawn)
+                                                    08M07 (no current value)
+    Gila         -          12          0  08S01    -
+
+The station doesn't fall back on another day that's as near to the date or farther. No value or correction undoes a withdrawal, wherever it's written, so to lift one, delete its line. Writing it twice is the same as writing it once, and one for a day outside the window does nothing. One in the window for a station that's in no basin is named on standard error. A withdrawal doesn't change the exit code.
+
+**There's one exception,** since widening the window never drops a station that was counted. A station still counts if a day that's nearer to the date than all of its withdrawals has a value and a median to go with it. So one that's withdrawn for March 29 still counts by its value for April 1, even with `--within 5`. A withdrawal for the date itself always takes it out.
 
 ## The files
 
@@ -49,6 +70,7 @@ Every network's file has the same format: one record on each line, in whole mill
     713:CO:SNTL  median      04-01       500 mm
     713:CO:SNTL  current     2027-04-01  740 mm
     713:CO:SNTL  correction  2027-04-01  470 mm
+    713:CO:SNTL  withdrawn   2027-04-01
 
 Records for days outside the window aren't used. A correction replaces its own day's current value, whichever file it's in. Between two records of one kind for one day, the later line wins, or the one in the file that's named later. Both sorts of file may have blank lines, and lines that begin with `#`.
 
@@ -64,13 +86,14 @@ The basins file is read first, and then as many networks' files at once as there
 ## What's proved, and what's tested
 
 Proved:
-- **A line of a network's file** is accepted exactly when it has the five fields above, each of them valid. The record then has the station, kind, date and amount that were written. A valid line that was cut short never passes for a different record.
+- **A line of a network's file** is accepted exactly when it has the five fields above, or a withdrawal's three, each of them valid. The record then has the station, kind, date and any amount that were written. A valid line that was cut short never passes for a different record.
 - **A record is used** exactly when it has the date of a day in the window, or that day's month and day if it's a median, and it's used for that day alone. A line is listed as rejected exactly when it isn't a record, a comment or blank.
 - **A line of the basins file** adds its stations to its basin, and changes no other. A bad line is refused, and reading the file then fails. Which spellings are the same basin's name is only tested.
 - **A record that's used is sent** once to the place of each basin that lists its station, and to no other. Those basins are made with just the stations that were listed for them, and the table's figures are read only after every file has been.
 - **After any number of records,** a station holds, for each day, its last correction, or else its last value, and its last median. "Last" goes by file and line, so the order of arrival makes no difference. A value is replaced, and never added to.
-- **A station counts** exactly when some day has a value and a median to go with it, and then by the nearest such day, or the earlier of two. Basins that got the same records for it, in any order, count it by the same day, value and median.
-- **A wider window** has the narrower one's records, on the same days, and adds only farther ones. Farther records never drop a station that was counted, or change its day, its value or its median.
+- **A station counts** exactly when some day has a value and a median to go with it, and is nearer to the date than all of the station's withdrawals. It then counts by the nearest such day, or the earlier of two. Basins that got the same records for it, in any order, count it by the same day, value and median.
+- **A withdrawn day** is never the one that a station counts by, and nor is any day that's as near or farther, whatever else the station got, and in whatever order. A second copy of a withdrawal changes nothing. A station that's left out has the reason `withdrawn` exactly when it got a withdrawal.
+- **A wider window** has the narrower one's records, on the same days, and adds only farther ones. Farther records, even withdrawals, never drop a station that was counted, or change its day, its value or its median.
 - **A basin's two sums** are over exactly the stations that count, each with its one value and that value's median. Those are the stations that it lists as counted, each with its day. It lists every other one as left out, for the reason that's given above.
 - **The index** is the nearest whole percentage, with a half rounded up, and is absent exactly when the median sum is zero.
 - **A basin's rows** have its index, its sums and its two lists of stations, each under its own heading. A counted station has its day after its id exactly when that isn't the date. The Counted column has a lone dash only if no station was counted.
@@ -78,12 +101,12 @@ Proved:
 The proofs take one function at a time, and say nothing of a run that panics. The compiler also checks that the basins are only reached through two functions. That those hold the locks for the whole step is only tested.
 
 Only tested:
-- That nobody sees a record half applied, even one that moves a station to another day, and that concurrent records and corrections act as if they came one at a time. These run under many simulated orders of tasks, with a station that's in three basins.
+- That nobody sees a record half applied, even one that moves a station to another day or withdraws it, and that concurrent records, corrections and withdrawals act as if they came one at a time. These run under many simulated orders of tasks, with a station that's in three basins.
 - That no table is printed when an option is repeated, or DAYS isn't from 0 to 15.
 - That the networks are read at the same time, which is tried with two named pipes, and that a run with more pipes than cores finishes if they're filled in order.
 - The joins between the proved parts: passing on the options, splitting each file into lines and passing on every one, installing the basins at the places that records are sent to, and joining their rows into the printed table.
 - The order of a basin's stations, which reason is given for a rejected line, the stations that are named as in no basin, the wording of messages, and the exit codes.
 
-For those last two groups, the command's exit code and every byte of its output are compared with a simple model's, on generated basins files, dates, windows and networks, which have bad lines, mixed line ends and look-alike basin names too. Wrong or repeated options, a wrong basins file and failures to read or write are tried by fixed cases and simulated faults.
+For those last two groups, the command's exit code and every byte of its output are compared with a simple model's, on generated basins files, dates, windows and networks, which have withdrawals, bad lines, mixed line ends and look-alike basin names too. Wrong or repeated options, a wrong basins file and failures to read or write are tried by fixed cases and simulated faults.
 
 Checked at run time: that a basin is only given its own stations' records, and that its sums fit in their 128-bit integers.
