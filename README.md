@@ -85,28 +85,31 @@ The basins file is read first, and then as many networks' files at once as there
 
 ## What's proved, and what's tested
 
+Each step below is proved by itself. That the command joins the steps up correctly is only tested, and the proofs say nothing of a run that crashes.
+
 Proved:
-- **A line of a network's file** is accepted exactly when it has the five fields above, or a withdrawal's three, each of them valid. The record then has the station, kind, date and any amount that were written. A valid line that was cut short never passes for a different record.
-- **A record is used** exactly when it has the date of a day in the window, or that day's month and day if it's a median, and it's used for that day alone. A line is listed as rejected exactly when it isn't a record, a comment or blank.
-- **A line of the basins file** adds its stations to its basin, and changes no other. A bad line is refused, and reading the file then fails. Which spellings are the same basin's name is only tested.
-- **A record that's used is sent** once to the place of each basin that lists its station, and to no other. Those basins are made with just the stations that were listed for them, and the table's figures are read only after every file has been.
-- **After any number of records,** a station holds, for each day, its last correction, or else its last value, and its last median. "Last" goes by file and line, so the order of arrival makes no difference. A value is replaced, and never added to.
-- **A station counts** exactly when some day has a value and a median to go with it, and is nearer to the date than all of the station's withdrawals. It then counts by the nearest such day, or the earlier of two. Basins that got the same records for it, in any order, count it by the same day, value and median.
-- **A withdrawn day** is never the one that a station counts by, and nor is any day that's as near or farther, whatever else the station got, and in whatever order. A second copy of a withdrawal changes nothing. A station that's left out has the reason `withdrawn` exactly when it got a withdrawal.
-- **A wider window** has the narrower one's records, on the same days, and adds only farther ones. Farther records, even withdrawals, never drop a station that was counted, or change its day, its value or its median.
-- **A basin's two sums** are over exactly the stations that count, each with its one value and that value's median. Those are the stations that it lists as counted, each with its day. It lists every other one as left out, for the reason that's given above.
+- **A line of a network's file** is accepted exactly when it has the five fields above, or a withdrawal's three, each of them valid. The record then has the station, kind, date and any amount that were written. Any other line is rejected, unless it's a comment or blank.
+- **A valid line of a network's file that was cut short** never passes for a different record. But nothing notices whole lines that are missing, or an id that was cut short in the basins file.
+- **A record is used** exactly when it has the date of a day in the window, or that day's month and day if it's a median. It's used for that day alone.
+- **A line of the basins file** adds its stations to its basin, and changes no other. A bad line makes reading the file fail.
+- **A record that's used is sent** once to each basin that lists its station, and to no other. A basin has just the stations that were listed for it. The table's figures are taken only after every file has been read.
+- **For each day, a station keeps** its last correction, or else its last value, and its last median. "Last" goes by file and line, whichever file is read first. A value is replaced, and never added to.
+- **A station counts** exactly when some day has a value and a median to go with it, and is nearer to the date than all of the station's withdrawals. It counts by the nearest such day, or the earlier of two. Basins that got the same records for it, in any order, count it by the same day, value and median.
+- **A withdrawn day's value never counts,** in whatever order the records come. Nor does the value of a day that's as far from the date or farther, but a nearer day's still can. A second copy of a withdrawal changes nothing.
+- **A wider window** keeps the narrower one's records, on the same days, and adds only farther ones. Those never drop a station that was counted, or change its day, its value or its median, even if they're withdrawals.
+- **A basin's two sums** are over exactly the stations that count, each with its one value and that value's median. The basin lists those stations as counted, each with its day. It lists every other one as left out, and picks the reason that fits, which is a withdrawal whenever there is one.
 - **The index** is the nearest whole percentage, with a half rounded up, and is absent exactly when the median sum is zero.
 - **A basin's rows** have its index, its sums and its two lists of stations, each under its own heading. A counted station has its day after its id exactly when that isn't the date. The Counted column has a lone dash only if no station was counted.
 
-The proofs take one function at a time, and say nothing of a run that panics. The compiler also checks that the basins are only reached through two functions. That those hold the locks for the whole step is only tested.
-
 Only tested:
-- That nobody sees a record half applied, even one that moves a station to another day or withdraws it, and that concurrent records, corrections and withdrawals act as if they came one at a time. These run under many simulated orders of tasks, with a station that's in three basins.
+- The joins between the steps. These include passing on the options, reading every line of each file, keeping all that the basins file listed, matching each basin to the records that are sent to it, and putting the rows together into the table.
+- That each rejected line is listed on standard error, with the right reason, and that stations in no basin are named there.
+- The words that are printed for why a station is left out, the wording of messages, and the exit codes.
+- Which spellings are the same basin's name, and the order of a basin's stations.
 - That no table is printed when an option is repeated, or DAYS isn't from 0 to 15.
+- That nobody sees a record half applied, even one that moves a station to another day or withdraws it, and that records which arrive together act as if they came one at a time. This is tried under many simulated orders of tasks, with a station that's in three basins.
 - That the networks are read at the same time, which is tried with two named pipes, and that a run with more pipes than cores finishes if they're filled in order.
-- The joins between the proved parts: passing on the options, splitting each file into lines and passing on every one, installing the basins at the places that records are sent to, and joining their rows into the printed table.
-- The order of a basin's stations, which reason is given for a rejected line, the stations that are named as in no basin, the wording of messages, and the exit codes.
 
-For those last two groups, the command's exit code and every byte of its output are compared with a simple model's, on generated basins files, dates, windows and networks, which have withdrawals, bad lines, mixed line ends and look-alike basin names too. Wrong or repeated options, a wrong basins file and failures to read or write are tried by fixed cases and simulated faults.
+To test the first four of those, the command's exit code and every byte of its output are compared with a simple model's. The basins files, dates, windows and networks are generated, and have withdrawals, bad lines, mixed line ends and look-alike basin names too. Wrong or repeated options, a wrong basins file and failures to read or write are tried by fixed cases and simulated faults.
 
 Checked at run time: that a basin is only given its own stations' records, and that its sums fit in their 128-bit integers.
