@@ -503,12 +503,64 @@ test "a withdrawal for a day outside the window does nothing" with scenarios {
   })
 }
 
-// This is rule 12 of NOTES.md, whose open question is about this case.
+// This is rule 12 of NOTES.md.
 test "widening the window to take in a withdrawal doesn't drop a counted station" with scenarios {
   within = each(0, 2, 3, 15)
+  warning = "snowpack: 07M12: counts by 2027-04-01, though withdrawn for a farther day\n"
   with_withdrawals("07M12 withdrawn 2027-03-29\n", () => {
     expect run_command("{options} --within {within} courses mine")
-      == CommandResult { stdout: two_courses_table }
+      == CommandResult { stdout: two_courses_table, stderr: if within >= 3 { warning } else { "" } }
+  })
+}
+
+test "a station that counts despite a withdrawal is named once for all its basins" with scenarios {
+  with_withdrawals("A withdrawn 2027-03-29\n", () => {
+    write_file("basins", "Animas = A B\nDolores = A\n")
+    write_file(
+      "automated",
+      """
+        A median 04-01 500 mm
+        A current 2027-03-29 9999 mm
+        A current 2027-03-30 9999 mm
+        A current 2027-03-31 9999 mm
+        A current 2027-04-01 9999 mm
+        B median 04-01 300 mm
+        B current 2027-04-01 330 mm
+        """,
+    )
+    expect run_command("{options} --within 5 automated mine") == CommandResult {
+      stdout: """
+        Basin    Index  Current mm  Median mm  Counted  Left out
+        Animas   1291%       10329        800  A        -
+                                               B
+        Dolores  2000%        9999        500  A        -
+
+        """,
+      stderr: "snowpack: A: counts by 2027-04-01, though withdrawn for a farther day\n",
+    }
+  })
+}
+
+test "a withdrawal's warning has the day that counts, and none comes if it worked" with scenarios {
+  with_withdrawals("A withdrawn 2027-04-03\nB withdrawn 2027-04-02\n", () => {
+    write_file("basins", "Animas = A B\n")
+    write_file(
+      "courses",
+      """
+        A median 04-01 200 mm
+        A current 2027-03-31 190 mm
+        B median 04-01 100 mm
+        B current 2027-03-31 900 mm
+        """,
+    )
+    expect run_command("{options} --within 3 mine courses") == CommandResult {
+      stdout: """
+        Basin   Index  Current mm  Median mm  Counted         Left out
+        Animas    95%         190        200  A (2027-03-31)  B (withdrawn)
+
+        """,
+      stderr: "snowpack: A: counts by 2027-03-31, though withdrawn for a farther day\n",
+    }
   })
 }
 
