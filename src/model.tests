@@ -179,8 +179,10 @@ pub fn expected_result(
   var rows: List<List<Text>> = [
     ["Basin", "Index", "Current mm", "Median mm", "Counted", "Left out"],
   ]
+  var listed = Set<Site>()
   for region in Set.of(listings.map(listing => listing.region)) {
     sites = listings.filter(listing => listing.region == region).flat_map(listing => listing.sites)
+    listed.extend(sites)
     rows += basin_rows(query, region.title, Set.of(sites).keys(), entries)
   }
 
@@ -188,6 +190,8 @@ pub fn expected_result(
   for index, network in networks {
     stderr += complaints(query, network_name(index), network, listings)
   }
+
+  for site in listed { stderr += warnings(query, site, entries) }
 
   exit_code = if entries.any(entry => entry.complaint() is not none) { 1 } else { 0 }
   CommandResult { exit_code, stdout: lay_out(rows), stderr }
@@ -236,6 +240,17 @@ fn History.counted_by(self, query: Query) -> (Date, Amount, Amount)? {
   }
 
   none
+}
+
+fn warnings(query: Query, site: Site, entries: [Entry]) -> Text {
+  history = History { entries: entries.filter(entry => entry.site == site), date: query.date }
+  (day, _, _) = history.counted_by(query) else return ""
+  var text = ""
+  if history.is_withdrawn(query) {
+    text += "snowpack: {site.id}: counts by {day}, though withdrawn for a farther day\n"
+  }
+
+  text
 }
 
 fn basin_rows(query: Query, name: Str, sites: [Site], entries: [Entry]) -> List<List<Text>> {
