@@ -1,7 +1,7 @@
 # Notes
 
 ## Open questions about the spec
-- **Should a withdrawal take out a station that counts by a nearer day?** Say that a station has a value and a median for the date, April 1, and is withdrawn for March 29. With `--within 0` it counts, since the withdrawal is outside the window. With `--within 5`, the ticket on withdrawals would take it out, but rule 12 says that widening the window never drops a counted station. That ticket doesn't name rule 12, so the rule is kept, and the station still counts by April 1. To take it out, withdraw it for the date. If any withdrawal in the window should do that, rule 12 needs an exception.
+None.
 
 ## Rules that must always hold
 1. A station is in a basin's current sum exactly when it's in its median sum, which is when a day in the window has a value and a median to go with it: that day's own, or else the date's. That day has to be nearer to the date than every day for which the station is withdrawn.
@@ -20,6 +20,8 @@
 14. A value for a day that's withdrawn never reaches a sum, in any basin, whatever the order of the lines and files.
 15. A withdrawal for a day in the window takes its station out, unless the station counts by a day that's nearer to the date (rule 12). It never falls back on a day that's as near or farther, and no value or correction undoes it.
 16. Files with no withdrawals give the table and the exit code that they gave before there were any.
+17. A station gets the warning about a farther withdrawal exactly when it counts and is withdrawn for a day in the window.
+18. A station gets each warning once, however many basins list it and whichever file is read first. A warning changes neither the table nor the exit code.
 
 ## Other rules
 - Only one mistake in the command line is reported, so if several options are repeated, just the first repeat is named. Nothing after `--help` is read, so a repeat there, even of `--help`, gives the help and exit code 0.
@@ -27,6 +29,7 @@
 - A line ends with LF, CR LF or CR, and a file may mix them. A byte-order mark is skipped at the start of a file. Further down a network's file, its line is rejected.
 - A station id means the same station in every network, and capitals matter.
 - Stations that have a value, a median or a withdrawal for any day in the window but are in no basin are named on standard error, since that's how a mistyped id shows. They don't change the exit code.
+- Warnings come after the messages about the files' lines, in the order in which their stations first appear in the table.
 - A bad line is reported even if it's for a day outside the window or for a station that's in no basin.
 - An amount with a sign or a fraction is rejected, so a marker for "missing" such as -99.9 never counts. Zero is a value. No amount is refused as implausible, up to 2^63 - 1.
 - A correction always gives millimetres, and can't withdraw a value. Only a `withdrawn` line does that.

@@ -57,7 +57,9 @@ A withdrawal for a day in the window takes the station out of both sums, in each
 
 The station doesn't fall back on another day that's as near to the date or farther. No value or correction undoes a withdrawal, wherever it's written, so to lift one, delete its line. Writing it twice is the same as writing it once, and one for a day outside the window does nothing. One in the window for a station that's in no basin is named on standard error. A withdrawal doesn't change the exit code.
 
-**There's one exception,** since widening the window never drops a station that was counted. A station still counts if a day that's nearer to the date than all of its withdrawals has a value and a median to go with it. So one that's withdrawn for March 29 still counts by its value for April 1, even with `--within 5`. A withdrawal for the date itself always takes it out.
+**There's one exception,** since widening the window never drops a station that was counted. A station still counts if a day that's nearer to the date than all of its withdrawals has a value and a median to go with it. So one that's withdrawn for March 29 still counts by its value for April 1, even with `--within 5`. A withdrawal for the date itself always takes it out. Each station that counts despite a withdrawal in the window is named once on standard error, with the day by which it counts:
+
+    snowpack: 713:CO:SNTL: counts by 2027-04-01, though withdrawn for a farther day
 
 ## The files
 

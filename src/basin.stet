@@ -2,7 +2,7 @@
 import ./day { Offset }
 import ./percent { Total }
 import ./record { Millimetres, StationId }
-import ./station { Lack, Station, Update, is_missing, is_paired }
+import ./station { Doubt, Lack, Station, Update, is_missing, is_paired }
 
 pub type Basin {
   pub readonly name: Text,
@@ -20,7 +20,7 @@ pub type Basin {
   claim every id, held in @stations { station.holds_last(held, updates_for(id, @received)) }
 
 pub data Delivery { id: StationId, update: Update }
-pub data Counted { id: StationId, offset: Offset }
+pub data Counted { id: StationId, offset: Offset, doubts: List<Doubt> = [] }
 pub data LeftOut { id: StationId, lack: Lack }
 
 // A basin as it was at one moment.
@@ -89,6 +89,10 @@ pub fn Basin.summary(self) -> Summary {
     @stations.get(each.id) is some(station) and station.pair()?.offset == each.offset
   }
 
+  claim every each in result.counted {
+    @stations.get(each.id) is some(station) and each.doubts == station.doubts()
+  }
+
   // A station is left out for the reason that fits it.
   claim every id, station in @stations {
     is_paired(station) or result.left_out.any(each => each.id == id)
@@ -101,7 +105,7 @@ pub fn Basin.summary(self) -> Summary {
   var counted = List<Counted>(), left_out = List<LeftOut>()
   for id, station in @stations {
     match station.pair() {
-      some(pair) => counted.push(Counted { id, offset: pair.offset })
+      some(pair) => counted.push(Counted { id, offset: pair.offset, doubts: station.doubts() })
       none => left_out.push(LeftOut { id, lack: station.lack() })
     }
   }

@@ -39,6 +39,7 @@ fn run(options: Options) -> u8 {
   window = Window { date: options.date, reach: options.within }
   outcome = ingest.read_networks(catalog, window, options.networks)
   for index, unused in outcome.unused { report_unused(options.networks[index].text(), unused) }
+  for warning in report.warnings(outcome.basins) { complain(warning.message(options.date)) }
 
   io.write_stdout(report.format(outcome.basins, options.date)) catch e {
     complain("the table is incomplete: {e.text()}")

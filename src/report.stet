@@ -1,12 +1,17 @@
-// The table that the forecaster reads.
+// The table that the forecaster reads, and the warnings that go with it.
 import time { Date }
 import unicode { Align }
 import ./basin { Counted, Summary }
+import ./day { Offset }
 import ./percent
+import ./record { StationId }
+import ./station { Doubt }
 
 const headings: List<Text> = ["Basin", "Index", "Current mm", "Median mm", "Counted", "Left out"]
 const alignments: [Align] = [:left, :right, :right, :right, :left, :left]
 const absent = "-"
+
+pub data Warning { id: StationId, offset: Offset, doubt: Doubt }
 
 pub fn format(basins: [Summary], date: Date) -> Text {
   var rows: List<List<Text>> = [headings]
@@ -71,10 +76,42 @@ fn rows_for(basin: Summary, date: Date) -> List<List<Text>> {
 
 fn counted_cell(station: Counted, date: Date) -> Text {
   if station.offset == 0 { return station.id }
-  day = date.plus_days(station.offset) else panic("a value was measured on that day")
-  "{station.id} ({day})"
+  "{station.id} ({measured_on(date, station.offset)})"
+}
+
+fn measured_on(date: Date, offset: Offset) -> Date {
+  date.plus_days(offset) else panic("a value was measured on that day")
 }
 
 fn list_cell(items: [Text], row: Int) -> Text {
   if items.is_empty() and row == 0 { absent } else { items.get(row) else "" }
+}
+
+// They're in the table's order, and a station that's in several basins has each of its own once.
+pub fn warnings(basins: [Summary]) -> Set<Warning> {
+  claim every warning: Warning {
+    result.has(warning) == any basin in basins {
+      any each in basin.counted {
+        each.id == warning.id and each.offset == warning.offset and each.doubts.has(warning.doubt)
+      }
+    }
+  }
+
+  var found = Set<Warning>()
+  for basin in basins {
+    for each in basin.counted {
+      for doubt in each.doubts {
+        found.add(Warning { id: each.id, offset: each.offset, doubt })
+      }
+    }
+  }
+
+  found
+}
+
+pub fn Warning.message(self, date: Date) -> Text {
+  day = measured_on(date, @offset)
+  match @doubt {
+    :farther_withdrawal => "{@id}: counts by {day}, though withdrawn for a farther day"
+  }
 }

@@ -21,6 +21,9 @@ pub table Lack | message: Str {
   withdrawn    | "withdrawn"
 }
 
+// A reason to check the value that a station counts by. It doesn't stop the station from counting.
+pub type Doubt = farther_withdrawal
+
 pub fn Station.on(self, offset: Offset) -> Day { @days.get(offset) else Day {} }
 
 pub fn Station.receive(edit self, update: Update) {
@@ -76,6 +79,11 @@ pub fn Station.lack(self) -> Lack {
   if @nearest_withdrawal is not none { return :withdrawn }
   if @days.any((_, day) => day.current is not none) { return :median }
   if @on(0).median is none { :both } else { :current }
+}
+
+// Returns the doubts about a station that counts.
+pub fn Station.doubts(self) -> List<Doubt> {
+  if @nearest_withdrawal is not none { [:farther_withdrawal] } else { [] }
 }
 
 // Whether the day has a value, either it or the date has a median, and it's nearer to the date than
@@ -275,6 +283,16 @@ pub proof fn only_a_withdrawal_takes_a_station_out(station: Station, updates: [U
     if day.current is not none and (day.median else station.on(0).median) is not none {
       station.pair() is some(pair) and gives_way(offset, pair.offset)
     }
+  }
+}
+
+// In whatever order the updates came, a station that counts has just the doubts that they call for.
+pub proof fn doubts_follow_the_updates(station: Station, updates: [Update]) {
+  require holds_last(station, updates)
+
+  claim if station.pair() is not none {
+    station.doubts().has(:farther_withdrawal)
+      == any withdrawn: Offset { updates.has(:withdrawal(withdrawn)) }
   }
 }
 
