@@ -189,6 +189,7 @@ test "options may come in any order among the networks' files" with scenarios {
         Gila      50%          50        100  B        -
 
         """,
+      stderr: "snowpack: A: different current values for 2027-04-01\n",
     }
   })
 }
@@ -203,6 +204,7 @@ test "a network's file that's named twice counts at each place" with scenarios {
         Gila      50%          50        100  B        -
 
         """,
+      stderr: "snowpack: A: different current values for 2027-04-01\n",
     }
   })
 }
@@ -621,6 +623,79 @@ test "a withdrawal for a station that's in no basin is named" with scenarios {
   with_withdrawals("08N07 withdrawn 2027-04-01\n", () => {
     expect run_command("{options} courses mine")
       == CommandResult { stdout: two_courses_table, stderr: "snowpack: mine: in no basin: 08N07\n" }
+  })
+}
+
+test "the later of two networks wins an id that they share, with a warning" with scenarios {
+  with_tool(() => {
+    write_file("basins", "Dolores = 713\n")
+    write_file("automated", "713 median 04-01 500 mm\n713 current 2027-04-01 470 mm\n")
+    write_file("state", "713 current 2027-04-01 40 mm\n")
+    expect run_command("{options} automated state") == CommandResult {
+      stdout: """
+        Basin    Index  Current mm  Median mm  Counted  Left out
+        Dolores     8%          40        500  713      -
+
+        """,
+      stderr: "snowpack: 713: different current values for 2027-04-01\n",
+    }
+  })
+}
+
+test "a different value in one file is noticed, though the first and last agree" with scenarios {
+  with_tool(() => {
+    write_file("basins", "Animas = A\n")
+    write_file(
+      "courses",
+      """
+        A median 04-01 400 mm
+        A current 2027-03-30 300 mm
+        A current 2027-03-30 30 mm
+        A current 2027-03-30 300 mm
+        """,
+    )
+    expect run_command("{options} --within 2 courses") == CommandResult {
+      stdout: """
+        Basin   Index  Current mm  Median mm  Counted         Left out
+        Animas    75%         300        400  A (2027-03-30)  -
+
+        """,
+      stderr: "snowpack: A: different current values for 2027-03-30\n",
+    }
+  })
+}
+
+test "only the uncorrected values of the day that counts can differ" with scenarios {
+  lines = each(
+    "07M12 current 2027-04-01 0350 mm",
+    "07M12 median 04-01 1 mm",
+    "07M12 current 2027-03-31 1 mm\n07M12 current 2027-03-31 2 mm",
+    "07M12 current 2027-04-01 1 mm\n07M12 correction 2027-04-01 350 mm",
+    "07M12 correction 2027-04-01 1 mm\n07M12 correction 2027-04-01 350 mm",
+  )
+  with_withdrawals(lines, () => {
+    expect run_command("{options} --within 1 mine courses")
+      == CommandResult { stdout: two_courses_table }
+  })
+}
+
+test "a station may get both warnings, and one that's left out gets neither" with scenarios {
+  networks = each("courses mine", "mine courses")
+  mine = """
+    07M12 withdrawn 2027-04-02
+    07M12 current 2027-04-01 1 mm
+    08M07 withdrawn 2027-04-01
+    08M07 current 2027-04-01 1 mm
+    """
+  with_withdrawals(mine, () => {
+    write_file("basins", "Animas = 07M12 08M07\nDolores = 08M07 07M12\n")
+    result = run_command("{options} --within 1 {networks}")
+    expect result.exit_code == 0
+    expect result.stderr == """
+      snowpack: 07M12: counts by 2027-04-01, though withdrawn for a farther day
+      snowpack: 07M12: different current values for 2027-04-01
+
+      """
   })
 }
 
