@@ -250,6 +250,12 @@ fn warnings(query: Query, site: Site, entries: [Entry]) -> Text {
     text += "snowpack: {site.id}: counts by {day}, though withdrawn for a farther day\n"
   }
 
+  values = history.entries.filter(entry => entry.word is :current and entry.is_for(day, query.date))
+  amounts = Set.of(values.map(entry => entry.millimetres))
+  if amounts.size > 1 and history.last(:correction, day) is none {
+    text += "snowpack: {site.id}: different current values for {day}\n"
+  }
+
   text
 }
 
