@@ -21,15 +21,16 @@ None.
 15. A withdrawal for a day in the window takes its station out, unless the station counts by a day that's nearer to the date (rule 12). It never falls back on a day that's as near or farther, and no value or correction undoes it.
 16. Files with no withdrawals give the table and the exit code that they gave before there were any.
 17. A station gets the warning about a farther withdrawal exactly when it counts and is withdrawn for a day in the window.
-18. A station gets each warning once, however many basins list it and whichever file is read first. A warning changes neither the table nor the exit code.
+18. A station gets the warning about different values exactly when it counts, and the day by which it counts has two `current` lines with different amounts and no correction.
+19. A station gets each warning once, however many basins list it and whichever file is read first. A warning changes neither the table nor the exit code.
 
 ## Other rules
 - Only one mistake in the command line is reported, so if several options are repeated, just the first repeat is named. Nothing after `--help` is read, so a repeat there, even of `--help`, gives the help and exit code 0.
 - DAYS may be written with a sign or leading zeros, so `+3` and `03` both mean 3.
 - A line ends with LF, CR LF or CR, and a file may mix them. A byte-order mark is skipped at the start of a file. Further down a network's file, its line is rejected.
-- A station id means the same station in every network, and capitals matter.
+- Capitals matter in a station id.
 - Stations that have a value, a median or a withdrawal for any day in the window but are in no basin are named on standard error, since that's how a mistyped id shows. They don't change the exit code.
-- Warnings come after the messages about the files' lines, in the order in which their stations first appear in the table.
+- Warnings come after the messages about the files' lines, in the order in which their stations are first listed as counted. If a station gets both, the one about a withdrawal comes first.
 - A bad line is reported even if it's for a day outside the window or for a station that's in no basin.
 - An amount with a sign or a fraction is rejected, so a marker for "missing" such as -99.9 never counts. Zero is a value. No amount is refused as implausible, up to 2^63 - 1.
 - A correction always gives millimetres, and can't withdraw a value. Only a `withdrawn` line does that.

@@ -76,6 +76,12 @@ Every network's file has the same format: one record on each line, in whole mill
 
 Records for days outside the window aren't used. A correction replaces its own day's current value, whichever file it's in. Between two records of one kind for one day, the later line wins, or the one in the file that's named later. Both sorts of file may have blank lines, and lines that begin with `#`.
 
+**Ids must be unique across networks,** since an id means the same station in every file. Only one sort of clash is noticed: two `current` lines, in one file or in two, that give different amounts for the day by which a station counts. The later line still wins, and unless that day has a correction, the station is named once on standard error:
+
+    snowpack: 713: different current values for 2027-04-01
+
+Nothing is said if the medians or the corrections differ, or if one network gives the value and another the median. Neither this warning nor the one about a withdrawal changes the table or the exit code.
+
 The basins file is read first, and then as many networks' files at once as there are cores. So named pipes that are all filled by one writer should be filled in the order in which they're named, or the run may wait forever. If the basins file is one of them, fill it before the rest.
 
 | Exit code | Meaning |

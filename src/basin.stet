@@ -2,7 +2,7 @@
 import ./day { Offset }
 import ./percent { Total }
 import ./record { Millimetres, StationId }
-import ./station { Doubt, Lack, Station, Update, is_missing, is_paired }
+import ./station { Doubt, Lack, Pair, Station, Update, is_missing, is_paired }
 
 pub type Basin {
   pub readonly name: Text,
@@ -90,7 +90,7 @@ pub fn Basin.summary(self) -> Summary {
   }
 
   claim every each in result.counted {
-    @stations.get(each.id) is some(station) and each.doubts == station.doubts()
+    @stations.get(each.id) is some(station) and each.doubts == station.doubts(each.offset)
   }
 
   // A station is left out for the reason that fits it.
@@ -105,7 +105,8 @@ pub fn Basin.summary(self) -> Summary {
   var counted = List<Counted>(), left_out = List<LeftOut>()
   for id, station in @stations {
     match station.pair() {
-      some(pair) => counted.push(Counted { id, offset: pair.offset, doubts: station.doubts() })
+      some(Pair { offset, .. }) =>
+        counted.push(Counted { id, offset, doubts: station.doubts(offset) })
       none => left_out.push(LeftOut { id, lack: station.lack() })
     }
   }

@@ -9,13 +9,18 @@ pub type Offset = Int where -15 <= it <= 15
 
 pub data Reading { kind: Kind, offset: Offset, millimetres: Millimetres, position: Position }
 
-pub data Day { current: Reading? = none, median: Reading? = none }
+// A day is disputed if two of its ordinary values differ, and it has no correction to settle it.
+pub data Day { current: Reading? = none, median: Reading? = none, is_disputed: Bool = false }
 
 // Tasks deliver readings in any order, so this mustn't depend on which of the two arrived first.
 fn Reading.outranks(self, other: Reading) -> Bool {
   is_correction = @kind is :correction
   if is_correction != (other.kind is :correction) { return is_correction }
   (@position.file, @position.line) > (other.position.file, other.position.line)
+}
+
+fn Reading.disputes(self, held: Reading) -> Bool {
+  held.kind is not :correction and @millimetres != held.millimetres
 }
 
 fn standing(held: Reading?, arrived: Reading) -> Reading {
@@ -52,7 +57,12 @@ pub fn Day.after(self, reading: Reading) -> Day {
   }
 
   match reading.kind {
-    :current | :correction => Day { ..self, current: standing(@current, reading) }
+    :current => Day {
+      ..self,
+      current: standing(@current, reading),
+      is_disputed: @is_disputed or (@current is some(held) and reading.disputes(held)),
+    }
+    :correction => Day { ..self, current: standing(@current, reading), is_disputed: false }
     :median => Day { ..self, median: standing(@median, reading) }
   }
 }
@@ -70,10 +80,20 @@ pub proof fn arrival_order_is_ignored(day: Day, a: Reading, b: Reading) {
 
 // Whether the day holds the last correction among the readings, or else the last ordinary
 // value, and the last median. "Last" goes by where they were written, and not by the list's order.
+// It also has to know whether those readings leave it disputed.
 pub spec fn holds_last(day: Day, readings: [Reading]) -> Bool {
   has_correction = any each in readings { each.kind is :correction }
   is_last(day.current, if has_correction { :correction } else { :current }, readings)
     and is_last(day.median, :median, readings)
+    and day.is_disputed == (not has_correction and has_different_values(readings))
+}
+
+pub spec fn has_different_values(readings: [Reading]) -> Bool {
+  any a in readings {
+    any b in readings {
+      a.kind is :current and b.kind is :current and a.millimetres != b.millimetres
+    }
+  }
 }
 
 spec fn is_last(held: Reading?, kind: Kind, readings: [Reading]) -> Bool {

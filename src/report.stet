@@ -113,5 +113,6 @@ pub fn Warning.message(self, date: Date) -> Text {
   day = measured_on(date, @offset)
   match @doubt {
     :farther_withdrawal => "{@id}: counts by {day}, though withdrawn for a farther day"
+    :different_values => "{@id}: different current values for {day}"
   }
 }

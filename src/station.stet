@@ -22,7 +22,7 @@ pub table Lack | message: Str {
 }
 
 // A reason to check the value that a station counts by. It doesn't stop the station from counting.
-pub type Doubt = farther_withdrawal
+pub type Doubt = farther_withdrawal | different_values
 
 pub fn Station.on(self, offset: Offset) -> Day { @days.get(offset) else Day {} }
 
@@ -81,9 +81,12 @@ pub fn Station.lack(self) -> Lack {
   if @on(0).median is none { :both } else { :current }
 }
 
-// Returns the doubts about a station that counts.
-pub fn Station.doubts(self) -> List<Doubt> {
-  if @nearest_withdrawal is not none { [:farther_withdrawal] } else { [] }
+// Returns the doubts about a station that counts by this day.
+pub fn Station.doubts(self, offset: Offset) -> List<Doubt> {
+  var doubts = List<Doubt>()
+  if @nearest_withdrawal is not none { doubts.push(:farther_withdrawal) }
+  if @on(offset).is_disputed { doubts.push(:different_values) }
+  doubts
 }
 
 // Whether the day has a value, either it or the date has a median, and it's nearer to the date than
@@ -290,9 +293,16 @@ pub proof fn only_a_withdrawal_takes_a_station_out(station: Station, updates: [U
 pub proof fn doubts_follow_the_updates(station: Station, updates: [Update]) {
   require holds_last(station, updates)
 
-  claim if station.pair() is not none {
-    station.doubts().has(:farther_withdrawal)
+  claim if station.pair() is some(pair) {
+    station.doubts(pair.offset).has(:farther_withdrawal)
       == any withdrawn: Offset { updates.has(:withdrawal(withdrawn)) }
+  }
+
+  claim if station.pair() is some(pair) {
+    readings = readings_on(pair.offset, updates)
+    station.doubts(pair.offset).has(:different_values)
+      == (day.has_different_values(readings)
+        and every each in readings { each.kind != :correction })
   }
 }
 
