@@ -1,4 +1,5 @@
 // These tests run the real main on a simulated machine.
+import sim
 import server/scenarios { CommandResult, run_command, start_command, write_file }
 import ./model { Entry, Listing, Query, Site, Word }
 
@@ -740,6 +741,41 @@ test "whatever fails, and in any order of tasks, the table is right or isn't pri
 
       // The simulator killed it.
       else => expect result.exit_code == 137 and result.stdout == ""
+    }
+  })
+}
+
+// The comment is longer than a first read, so a change can come between the lines around it.
+fn long_file(first: Str, last: Str) -> Text { "{first}\n{"#".repeat(5000)}\n{last}\n" }
+
+fn values_of(millimetres: Int) -> Text {
+  long_file("A current 2027-04-01 {millimetres} mm", "B current 2027-04-01 {millimetres} mm")
+}
+
+fn with_live_file(scene: fn()) {
+  with_tool(() => {
+    write_file("basins", "Gila = A B\n")
+    write_file("medians", "A median 04-01 100 mm\nB median 04-01 100 mm\n")
+    write_file("live", values_of(100))
+    scene()
+  })
+}
+
+test "a network's file that's overwritten during a run never gives a mixed index" with scenarios {
+  operation = each(1..=40)
+  with_live_file(() => {
+    (result, change) = sim.pause_at_file_operation(
+      operation,
+      1m,
+      () => run_command("{options} medians live"),
+      _ => write_file("live", values_of(200)),
+    )
+
+    if operation == 40 { expect change is none }  // So no operation was left out.
+    if result.exit_code == 0 {
+      expect result.stdout.lines()[1].words().get(1) is some("100%" | "200%")
+    } else {
+      expect result == refusal("live: it changed while it was being read")
     }
   })
 }
