@@ -1,6 +1,7 @@
 // These tests run the real main on a simulated machine.
+import file_details
 import sim
-import server/scenarios { CommandResult, run_command, start_command, write_file }
+import server/scenarios { CommandResult, main_host, run_command, start_command, write_file }
 import ./model { Entry, Listing, Query, Site, Word }
 
 const options = "--date 2027-04-01 --basins basins"
@@ -776,6 +777,81 @@ test "a network's file that's overwritten during a run never gives a mixed index
       expect result.stdout.lines()[1].words().get(1) is some("100%" | "200%")
     } else {
       expect result == refusal("live: it changed while it was being read")
+    }
+  })
+}
+
+// The ways to give a file new contents. The first four write to the file itself.
+type Refresh = overwrite | overwrite_keeping_time | append | shorten | move | move_keeping_backup
+
+fn Refresh.apply(self, name: Str, earlier: Str, later: Str) {
+  path: Path = "./{name}"
+  main_host().run_function(() => {
+    match self {
+      :overwrite => write_file(name, later)
+      :overwrite_keeping_time => {
+        before = io.open(path).stat()
+        write_file(name, later)
+        file_details.set_times(path, before.modified, before.modified)
+      }
+      :append => write_file(name, earlier + later)
+      :shorten => write_file(name, later.cut('\n').0)
+      :move | :move_keeping_backup => {
+        if self is :move_keeping_backup { io.rename(path, "backup") }
+        write_file("download", later)
+        io.rename("download", path)
+      }
+    }
+  })
+}
+
+// Returns the result of a run with each version, and of one for each moment at which it can change.
+fn results_around(
+  refresh: Refresh,
+  name: Str,
+  earlier: Str,
+  later: Str,
+  networks: Str,
+) -> (CommandResult, CommandResult, List<CommandResult>) {
+  command = "{options} {networks}"
+  refresh.apply(name, earlier, later)
+  with_later = run_command(command)
+  var results = List<CommandResult>()
+  loop {
+    write_file(name, earlier)
+    (result, change) = sim.pause_at_file_operation(
+      results.size + 1,
+      1m,
+      () => run_command(command),
+      _ => refresh.apply(name, earlier, later),
+    )
+
+    if change is none { return (result, with_later, results) }
+    results.push(result)
+  }
+}
+
+test "however and whenever a file changes, the run uses one version or is refused" with scenarios {
+  refresh = each(Refresh.all)
+  (name, networks) = each(("basins", "medians live"), ("live", "medians live"))
+  (earlier, later) = if name == "live" {
+    (values_of(100), values_of(200))
+  } else {
+    (long_file("Gila = A", "Salt = B"), long_file("Salt = A", "Gila = B"))
+  }
+
+  with_live_file(() => {
+    (with_earlier, with_later, results) = results_around(refresh, name, earlier, later, networks)
+    expect with_earlier.exit_code == 0 and with_later.exit_code == 0 and with_earlier != with_later
+
+    // A change before the file is read gives the later version, and one after it the earlier.
+    var phases = results + [with_earlier]
+    phases.dedup()
+    if refresh is :move | :move_keeping_backup {
+      expect phases == [with_later, with_earlier]
+    } else {
+      expect phases
+        == [with_later, refusal("{name}: it changed while it was being read"), with_earlier]
     }
   })
 }
