@@ -23,6 +23,7 @@ None.
 17. A station gets the warning about a farther withdrawal exactly when it counts and is withdrawn for a day in the window.
 18. A station gets the warning about different values exactly when it counts, and the day by which it counts has two `current` lines with different amounts and no correction.
 19. A station gets each warning once, however many basins list it and whichever file is read first. A warning changes neither the table nor the exit code.
+20. No table is printed from an ordinary file that's seen to change while it's read, be it the basins file or a network's. Replacing a file by `mv` isn't such a change, and gives one version's table.
 
 ## Other rules
 - Only one mistake in the command line is reported, so if several options are repeated, just the first repeat is named. Nothing after `--help` is read, so a repeat there, even of `--help`, gives the help and exit code 0.
@@ -31,6 +32,7 @@ None.
 - Capitals matter in a station id.
 - Stations that have a value, a median or a withdrawal for any day in the window but are in no basin are named on standard error, since that's how a mistyped id shows. They don't change the exit code.
 - Warnings come after the messages about the files' lines, in the order in which their stations are first listed as counted. If a station gets both, the one about a withdrawal comes first.
+- A file is seen to change if its size or its modification time does, or if a second reading finds other bytes. So adding a line counts, as does `touch`, but `chmod` doesn't. A change after the file has been read doesn't stop the run.
 - A bad line is reported even if it's for a day outside the window or for a station that's in no basin.
 - An amount with a sign or a fraction is rejected, so a marker for "missing" such as -99.9 never counts. Zero is a value. No amount is refused as implausible, up to 2^63 - 1.
 - A correction always gives millimetres, and can't withdraw a value. Only a `withdrawn` line does that.

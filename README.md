@@ -84,11 +84,15 @@ Nothing is said if the medians or the corrections differ, or if one network give
 
 The basins file is read first, and then as many networks' files at once as there are cores. So named pipes that are all filled by one writer should be filled in the order in which they're named, or the run may wait forever. If the basins file is one of them, fill it before the rest.
 
+If an ordinary file of either sort is changed while it's being read, the command names it and prints no table. But **a half-written file that stands still while it's read can't be told from a whole one,** and a download leaves one whenever it pauses. So to refresh a file safely, write it under another name in the same folder, and move it into place once it's complete. A run then gives the old version's table or the new one's.
+
+    cp download/automated.txt automated.new && mv automated.new automated.txt
+
 | Exit code | Meaning |
 |-|-|
 | 0 | The table was printed. |
 | 1 | The table was printed without some rejected lines, which are listed on standard error. |
-| 2 | There's no table, because an option is wrong or repeated, the basins file is wrong, or a file couldn't be read. |
+| 2 | There's no table, because an option is wrong or repeated, the basins file is wrong, or a file couldn't be read or changed while it was read. |
 | 3 | The table couldn't be written. |
 
 ## What's proved, and what's tested

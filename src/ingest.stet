@@ -1,11 +1,11 @@
 // Reads the files, and passes the networks' records to the basins.
 import cli
 import cores
-import io
 import ./basin { Summary }
 import ./board { Basins, Board, set_up }
 import ./catalog { Catalog, Problem }
 import ./day { Position, Reading }
+import ./inputs
 import ./record { Rejection, StationId }
 import ./station { Update }
 import ./window { Window }
@@ -20,14 +20,6 @@ pub data Unused { rejected: List<RejectedLine> = [], in_no_basin: Set<StationId>
 // `unused` has an item for each file, in the order in which they were given.
 pub data Outcome { basins: List<Summary>, unused: List<Unused> }
 
-// A line may end with LF, CR LF or CR. The reader only knows the first two, so it would let a
-// comment that ends with CR run on over the lines after it.
-fn each_line<E>(path: Path, handle: fn([u8]) fails E) {
-  io.reader(path).each_line(lines => {
-    for line in lines.split('\r') { handle(line) }
-  })
-}
-
 pub fn read_catalog(path: Path) -> Catalog {
   // A bad line is never skipped, since its stations would vanish from their basin.
   claim if succeeds {
@@ -35,7 +27,7 @@ pub fn read_catalog(path: Path) -> Catalog {
   }
 
   var catalog = Catalog(), number = 0
-  each_line(path, line => {
+  inputs.each_line(path, line => {
     number += 1
     catalog.add_line(line) catch problem { fail BadCatalog.bad_line(number, problem) }
   })
@@ -77,7 +69,7 @@ fn read_network(board: Board, window: Window, file_index: Int, path: Path) -> Un
   }
 
   var unused = Unused {}, number = 0
-  each_line(path, line => {
+  inputs.each_line(path, line => {
     number += 1
     use_line(board, window, Position { file: file_index, line: number }, line, edit unused)
   })

@@ -5,6 +5,7 @@ import system
 import time { Date }
 import ./board
 import ./ingest { BadCatalog, Unused }
+import ./inputs
 import ./report
 import ./window { Reach, Window }
 
@@ -14,6 +15,9 @@ const exit_output_lost: u8 = 3
 
 // Only these two have the atomic blocks that keep the basins in step with each other.
 claim never uses board.Basins except [board.Board.post, board.Board.snapshot]
+
+// A file is only read by the function that notices if it changes.
+claim never uses files except [inputs.each_line]
 
 // Prints each basin's snowpack as a percentage of its median for the date.
 data Options {
@@ -63,6 +67,7 @@ fn main() -> u8 {
   run(options) catch failure {
     basins_file = options.basins.text()
     complain(match failure {
+      io.Error(e) if e.reason is :changed => "{e.path}: it changed while it was being read"
       io.Error(e) => "{e.unquoted()}"
       BadCatalog(:bad_line(number, problem)) => "{basins_file}:{number}: {problem.message}"
       BadCatalog(:no_basins) => "{basins_file}: it names no basin"
