@@ -13,7 +13,7 @@ Build it with `stet build`, and try it on the made-up files in example/:
 
 A station counts only if it has both a current value and a median, and isn't [withdrawn](#withdrawing-a-station). The index is rounded half up, and is `-` if the median sum is zero.
 
-The options may come in any order, before or after the networks' files. An option that's given more than once is refused, even with the same value. A network's file may be named more than once, and counts at each place where it's named.
+The options may come in any order, before or after the networks' files. An option that's given more than once is refused, even with the same value. An ordinary file may be named more than once as a network's, and counts at each place where it's named. A pipe or a terminal that's named more than once is refused, under any names, even if one of them is the basins file's.
 
 ## Values from near the date
 
@@ -92,7 +92,7 @@ If an ordinary file of either sort is changed while it's being read, the command
 |-|-|
 | 0 | The table was printed. |
 | 1 | The table was printed without some rejected lines, which are listed on standard error. |
-| 2 | There's no table, because an option is wrong or repeated, the basins file is wrong, or a file couldn't be read or changed while it was read. |
+| 2 | There's no table, because an option is wrong or repeated, a pipe or a terminal is named twice, the basins file is wrong, or a file couldn't be read or changed while it was read. |
 | 3 | The table couldn't be written. |
 
 ## What's proved, and what's tested

@@ -5,7 +5,7 @@ import system
 import time { Date }
 import ./board
 import ./ingest { BadCatalog, Unused }
-import ./inputs
+import ./inputs { NamedTwice }
 import ./report
 import ./window { Reach, Window }
 
@@ -16,8 +16,8 @@ const exit_output_lost: u8 = 3
 // Only these two have the atomic blocks that keep the basins in step with each other.
 claim never uses board.Basins except [board.Board.post, board.Board.snapshot]
 
-// A file is only read by the function that notices if it changes.
-claim never uses files except [inputs.each_line]
+// The files' lines only come from the function that notices a change. The other just looks them up.
+claim never uses files except [inputs.each_line, inputs.refuse_repeated_streams]
 
 // Prints each basin's snowpack as a percentage of its median for the date.
 data Options {
@@ -39,6 +39,13 @@ Options is cli.Cli {
 fn complain(message: Str) { Log.line("snowpack: {system.unquoted_line(message)}") }
 
 fn run(options: Options) -> u8 {
+  // Nothing is read until all the names have been checked together, the basins file's among them.
+  claim before ingest.read_catalog(_) { inputs.refuse_repeated_streams returned _ }
+  claim before inputs.refuse_repeated_streams(named) {
+    identical(named, [options.basins] + options.networks)
+  }
+
+  inputs.refuse_repeated_streams([options.basins] + options.networks)
   catalog = ingest.read_catalog(options.basins.path())
   window = Window { date: options.date, reach: options.within }
   outcome = ingest.read_networks(catalog, window, options.networks)
@@ -69,6 +76,7 @@ fn main() -> u8 {
     complain(match failure {
       io.Error(e) if e.reason is :changed => "{e.path}: it changed while it was being read"
       io.Error(e) => "{e.unquoted()}"
+      NamedTwice(e) => "{e.name}: a pipe or a terminal can only be named once"
       BadCatalog(:bad_line(number, problem)) => "{basins_file}:{number}: {problem.message}"
       BadCatalog(:no_basins) => "{basins_file}: it names no basin"
     })
