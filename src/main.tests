@@ -833,7 +833,12 @@ fn results_around(
 
 test "however and whenever a file changes, the run uses one version or is refused" with scenarios {
   refresh = each(Refresh.all)
-  (name, networks) = each(("basins", "medians live"), ("live", "medians live"))
+  (name, networks) = each(
+    ("basins", "medians live"),
+    ("live", "medians live"),
+    ("live", "live medians live"),
+    ("live", "./live medians live"),
+  )
   (earlier, later) = if name == "live" {
     (values_of(100), values_of(200))
   } else {
