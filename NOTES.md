@@ -23,7 +23,7 @@ None.
 17. A station gets the warning about a farther withdrawal exactly when it counts and is withdrawn for a day in the window.
 18. A station gets the warning about different values exactly when it counts, and the day by which it counts has two `current` lines with different amounts and no correction.
 19. A station gets each warning once, however many basins list it and whichever file is read first. A warning changes neither the table nor the exit code.
-20. No table is printed from an ordinary file that's seen to change while it's read, be it the basins file or a network's. Replacing a file by `mv` isn't such a change, and gives one version's table.
+20. No table is printed from an ordinary file that's seen to change while it's read, be it the basins file or a network's. Replacing a file by `mv` isn't such a change, and gives one version's table. So does a file that's named twice.
 21. No table is printed from a pipe or a terminal that's named more than once, under any names, and the run doesn't wait for its input.
 
 ## Other rules
@@ -34,7 +34,8 @@ None.
 - Stations that have a value, a median or a withdrawal for any day in the window but are in no basin are named on standard error, since that's how a mistyped id shows. They don't change the exit code.
 - Warnings come after the messages about the files' lines, in the order in which their stations are first listed as counted. If a station gets both, the one about a withdrawal comes first.
 - A file is seen to change if its size or its modification time does, or if a second reading finds other bytes. So adding a line counts, as does `touch`, but `chmod` doesn't. A change after the file has been read doesn't stop the run.
-- Pipes and terminals are looked up once, as the run starts, and the message has the first name that's a repeat. `/dev/tty` is a name of the run's own terminal, which is found the Linux way. `/dev/console` and `/dev/tty0` count as terminals of their own. Other devices, such as `/dev/null`, may be named twice.
+- Which names lead to one file is decided as the run starts. An ordinary file is then read once, when its last place comes, and its bad lines are reported under each name. If two of its names are links that come to lead to different files during the run, that's refused as a change.
+- The refusal of a pipe or a terminal has the first name that's a repeat. `/dev/tty` is a name of the run's own terminal, which is found the Linux way. `/dev/console` and `/dev/tty0` count as terminals of their own. Other devices, such as `/dev/null`, may be named twice.
 - A bad line is reported even if it's for a day outside the window or for a station that's in no basin.
 - An amount with a sign or a fraction is rejected, so a marker for "missing" such as -99.9 never counts. Zero is a value. No amount is refused as implausible, up to 2^63 - 1.
 - A correction always gives millimetres, and can't withdraw a value. Only a `withdrawn` line does that.

@@ -5,7 +5,7 @@ import ./basin { Summary }
 import ./board { Basins, Board, set_up }
 import ./catalog { Catalog, Problem }
 import ./day { Position, Reading }
-import ./inputs
+import ./inputs { Source }
 import ./record { Rejection, StationId }
 import ./station { Update }
 import ./window { Window }
@@ -37,7 +37,14 @@ pub fn read_catalog(path: Path) -> Catalog {
 }
 
 // Reads the files together, as many at once as there are cores.
-pub fn read_networks(catalog: Catalog, window: Window, files: [cli.File]) -> Outcome {
+pub fn read_networks(
+  catalog: Catalog,
+  window: Window,
+  files: [cli.File],
+  sources: [Source],
+) -> Outcome {
+  require sources.size == files.size
+
   // There's one board and one list of basins, so they can't come from different catalogs.
   claim set_up.calls.size == 1
   claim before set_up(given) { identical(given, catalog) }
@@ -47,18 +54,36 @@ pub fn read_networks(catalog: Catalog, window: Window, files: [cli.File]) -> Out
     wanted == window and 0 <= index < files.size and path == files[index].path()
   }
 
-  // The basins are only read once every file has been.
+  // The basins are only read once every file has been, at the last place where it's named.
   claim before Board.snapshot(_) {
-    every index in 0..files.size { read_network(file_index: index) returned _ }
+    every index in 0..files.size {
+      if inputs.is_last_of(sources, sources[index], index) {
+        read_network(file_index: index) returned _
+      }
+    }
   }
+
+  // A file isn't read at any other place, so two of its versions can't both be used.
+  claim before read_network(_, _, index, _) { inputs.is_last_of(sources, sources[index], index) }
 
   claim if succeeds { last Board.snapshot returned seen and seen == result.basins }
 
+  // Two readings of a file could see two versions of it. One is enough, since each of its lines
+  // would outrank its own copy from an earlier place.
+  last_places = inputs.last_places(sources)
   (board, basins) = set_up(catalog)
   with Basins = take basins {
     indexes = List.filled_by(files.size, index => index)
-    unused = cores.map(indexes, index => read_network(board, window, index, files[index].path()))
-    Outcome { basins: board.snapshot(), unused }
+    unused = cores.map(indexes, index => {
+      if last_places[index] != index { return Unused {} }
+      read_network(board, window, index, files[index].path())
+    })
+
+    for index, last in last_places {
+      if last != index { inputs.refuse_if_parted(files[last], files[index]) }
+    }
+
+    Outcome { basins: board.snapshot(), unused: last_places.map(last => unused[last]) }
   }
 }
 

@@ -16,8 +16,8 @@ const exit_output_lost: u8 = 3
 // Only these two have the atomic blocks that keep the basins in step with each other.
 claim never uses board.Basins except [board.Board.post, board.Board.snapshot]
 
-// The files' lines only come from the function that notices a change. The other just looks them up.
-claim never uses files except [inputs.each_line, inputs.refuse_repeated_streams]
+// The files' lines only come from the function that notices a change. The rest look up names.
+claim never uses files except [inputs.each_line, inputs.identify, inputs.refuse_if_parted]
 
 // Prints each basin's snowpack as a percentage of its median for the date.
 data Options {
@@ -40,15 +40,13 @@ fn complain(message: Str) { Log.line("snowpack: {system.unquoted_line(message)}"
 
 fn run(options: Options) -> u8 {
   // Nothing is read until all the names have been checked together, the basins file's among them.
-  claim before ingest.read_catalog(_) { inputs.refuse_repeated_streams returned _ }
-  claim before inputs.refuse_repeated_streams(named) {
-    identical(named, [options.basins] + options.networks)
-  }
+  claim before ingest.read_catalog(_) { inputs.identify returned _ }
+  claim before inputs.identify(named) { identical(named, [options.basins] + options.networks) }
 
-  inputs.refuse_repeated_streams([options.basins] + options.networks)
+  sources = inputs.identify([options.basins] + options.networks)
   catalog = ingest.read_catalog(options.basins.path())
   window = Window { date: options.date, reach: options.within }
-  outcome = ingest.read_networks(catalog, window, options.networks)
+  outcome = ingest.read_networks(catalog, window, options.networks, sources[1..])
   for index, unused in outcome.unused { report_unused(options.networks[index].text(), unused) }
   for warning in report.warnings(outcome.basins) { complain(warning.message(options.date)) }
 

@@ -211,6 +211,23 @@ test "a network's file that's named twice counts at each place" with scenarios {
   })
 }
 
+test "a file that's named twice has its lines reported under each name" with scenarios {
+  with_tool(() => {
+    write_file("late", "B withdrawn\nY median 04-01 1 mm\n")
+    expect run_command("{options} late courses ./late sensors") == CommandResult {
+      exit_code: 1,
+      stdout: usual_table,
+      stderr: """
+        snowpack: late:1: expected STATION KIND DATE AMOUNT mm, or STATION withdrawn DATE
+        snowpack: late: in no basin: Y
+        snowpack: ./late:1: expected STATION KIND DATE AMOUNT mm, or STATION withdrawn DATE
+        snowpack: ./late: in no basin: Y
+
+        """,
+    }
+  })
+}
+
 // One course was surveyed five days early, one six days early and one five days late.
 fn with_surveys(scene: fn()) {
   with_tool(() => {
@@ -858,6 +875,29 @@ test "however and whenever a file changes, the run uses one version or is refuse
       expect phases
         == [with_later, refusal("{name}: it changed while it was being read"), with_earlier]
     }
+  })
+}
+
+test "if one of a file's names is given a new file, neither file's lines are lost" with scenarios {
+  operation = each(1..=60)
+  with_live_file(() => {
+    write_file("medians", "A median 04-01 100 mm\nB median 04-01 100 mm\nC median 04-01 100 mm\n")
+    write_file("basins", "Gila = A B C\n")
+    main_host().run_function(() => file_details.make_hard_link("live", "latest"))
+    command = "{options} live medians latest"
+    with_earlier = run_command(command)
+    (result, change) = sim.pause_at_file_operation(
+      operation,
+      1m,
+      () => run_command(command),
+      _ => Refresh.move.apply("latest", "", "C current 2027-04-01 400 mm\n"),
+    )
+
+    if operation == 60 { expect change is none }  // So no operation was left out.
+    with_later = run_command(command)
+    expect [with_earlier, with_later, refusal("latest: it changed while it was being read")].has(
+      result
+    )
   })
 }
 
