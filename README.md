@@ -84,7 +84,7 @@ Nothing is said if the medians or the corrections differ, or if one network give
 
 The basins file is read first, and then as many networks' files at once as there are cores. So named pipes that are all filled by one writer should be filled in the order in which they're named, or the run may wait forever. If the basins file is one of them, fill it before the rest.
 
-If an ordinary file of either sort is changed while it's being read, the command names it and prints no table. But **a half-written file that stands still while it's read can't be told from a whole one,** and a download leaves one whenever it pauses. So to refresh a file safely, write it under another name in the same folder, and move it into place once it's complete. A run then gives the old version's table or the new one's.
+If an ordinary file of either sort is changed while it's being read, the command names it and prints no table. But **a half-written file that stands still while it's read can't be told from a whole one,** and a download leaves one whenever it pauses. Even `cp` leaves an empty one for a moment. So to refresh a file safely, write it under another name in the same folder, and move it into place once it's complete. A run then gives the old version's table or the new one's.
 
     cp download/automated.txt automated.new && mv automated.new automated.txt
 
@@ -104,24 +104,27 @@ Proved:
 - **A valid line of a network's file that was cut short** never passes for a different record. But nothing notices whole lines that are missing, or an id that was cut short in the basins file.
 - **A record is used** exactly when it has the date of a day in the window, or that day's month and day if it's a median. It's used for that day alone.
 - **A line of the basins file** adds its stations to its basin, and changes no other. A bad line makes reading the file fail.
-- **A record that's used is sent** once to each basin that lists its station, and to no other. A basin has just the stations that were listed for it. The table's figures are taken only after every file has been read.
+- **A record that's used is sent** once to each basin that lists its station, and to no other. A basin has just the stations that were listed for it. The table's figures are taken only after every file has been read, at the last place where it's named and at no other. Telling which names are one file is only tested.
 - **For each day, a station keeps** its last correction, or else its last value, and its last median. "Last" goes by file and line, whichever file is read first. A value is replaced, and never added to.
 - **A station counts** exactly when some day has a value and a median to go with it, and is nearer to the date than all of the station's withdrawals. It counts by the nearest such day, or the earlier of two. Basins that got the same records for it, in any order, count it by the same day, value and median.
 - **A withdrawn day's value never counts,** in whatever order the records come. Nor does the value of a day that's as far from the date or farther, but a nearer day's still can. A second copy of a withdrawal changes nothing.
 - **A wider window** keeps the narrower one's records, on the same days, and adds only farther ones. Those never drop a station that was counted, or change its day, its value or its median, even if they're withdrawals.
 - **A basin's two sums** are over exactly the stations that count, each with its one value and that value's median. The basin lists those stations as counted, each with its day. It lists every other one as left out, and picks the reason that fits, which is a withdrawal whenever there is one.
+- **A station that counts gets a warning** about a withdrawal exactly when it has one in the window. It gets one about different values exactly when the day by which it counts has two `current` lines with different amounts, and no correction. Neither depends on the order in which the records come. The list of warnings has each of these once, with that day, and no others.
 - **The index** is the nearest whole percentage, with a half rounded up, and is absent exactly when the median sum is zero.
 - **A basin's rows** have its index, its sums and its two lists of stations, each under its own heading. A counted station has its day after its id exactly when that isn't the date. The Counted column has a lone dash only if no station was counted.
 
 Only tested:
 - The joins between the steps. These include passing on the options, reading every line of each file, keeping all that the basins file listed, matching each basin to the records that are sent to it, and putting the rows together into the table.
-- That each rejected line is listed on standard error, with the right reason, and that stations in no basin are named there.
+- That each rejected line is listed on standard error, with the right reason, that stations in no basin are named there, and that the warnings are printed there.
 - The words that are printed for why a station is left out, the wording of messages, and the exit codes.
 - Which spellings are the same basin's name, and the order of a basin's stations.
 - That no table is printed when an option is repeated, or DAYS isn't from 0 to 15.
+- That a file which changes while it's read is refused, and that one which is replaced by `mv` gives one version's table. Six sorts of change are tried before each of a run's file operations, and three on a real disk.
+- That a pipe or a terminal that's named twice is refused without a wait. This is tried on real ones, under several names each.
 - That nobody sees a record half applied, even one that moves a station to another day or withdraws it, and that records which arrive together act as if they came one at a time. This is tried under many simulated orders of tasks, with a station that's in three basins.
 - That the networks are read at the same time, which is tried with two named pipes, and that a run with more pipes than cores finishes if they're filled in order.
 
 To test the first four of those, the command's exit code and every byte of its output are compared with a simple model's. The basins files, dates, windows and networks are generated, and have withdrawals, bad lines, mixed line ends and look-alike basin names too. Wrong or repeated options, a wrong basins file and failures to read or write are tried by fixed cases and simulated faults.
 
-Checked at run time: that a basin is only given its own stations' records, and that its sums fit in their 128-bit integers.
+Checked at run time: that a basin is only given its own stations' records, and that its sums fit in their 128-bit integers. Each ordinary file is read a second time, and has to have the same checksum, size and modification time.
