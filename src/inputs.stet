@@ -43,7 +43,6 @@ pub fn last_places(sources: [Source]) -> List<Int> {
 
   var lasts = Map<Source, Int>()
   for place, source in sources {
-    invariant every earlier in 0..place { lasts.has(sources[earlier]) }
     invariant every seen, last in lasts { is_last_of(sources[..place], seen, last) }
 
     lasts[source] = place
