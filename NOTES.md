@@ -1,30 +1,20 @@
 # Notes
 
-## Open questions about the spec
-None.
-
 ## Rules that must always hold
-1. A station is in a basin's current sum exactly when it's in its median sum, which is when a day in the window has a value and a median to go with it: that day's own, or else the date's. That day has to be nearer to the date than every day for which the station is withdrawn.
-2. Nobody who reads the basins sees a record half applied: not one sum without the other, nor one of a station's basins without the rest, even when the record moves the station to another day.
+1. A station is in a basin's current sum exactly when it's in its median sum. It adds one day's value and that value's median, the same pair in all of its basins.
+   - A day in the window can count if it has a value and a median to go with it, which is that day's own or else the date's. The station counts by the nearest such day to the date, or the earlier of two that are equally near.
+   - A withdrawal rules out its own day and every day that's as far from the date or farther, and no value or correction undoes it. It spares the nearer days, because of rule 2.
+2. Widening the window never drops a station that was counted, and never changes its day, its value or its median.
 3. A correction replaces the station's earlier value for its own day, and never adds to it or touches another day's.
-4. The same files give the same table, whichever task runs first.
-5. The index is the nearest whole percentage, with a half rounded up. It's absent exactly when the median sum is zero.
-6. A line gives a whole record or is rejected. A line that was cut short never passes for a smaller value.
-7. Every station of a basin is shown once, as counted or as left out.
-8. A record is used exactly when it's for a day in the window, and then it reaches each of its station's basins, and no other.
-9. A station that's left out is shown as withdrawn if it's withdrawn for any day in the window. If not, it's shown as lacking a median if it has any value in the window. Otherwise it lacks a current value, and a median too unless it has one for the date itself.
-10. A table is never printed when an option was given more than once.
-11. A counted station adds exactly one day's value and that value's median, the same pair in all of its basins. The day is the nearest to the date that has such a pair, and the earlier of two that are equally near.
-12. Widening the window never drops a station that was counted, and never changes its day, its value or its median.
-13. Without `--within`, or with `--within 0`, the window is the date alone.
-14. A value for a day that's withdrawn never reaches a sum, in any basin, whatever the order of the lines and files.
-15. A withdrawal for a day in the window takes its station out, unless the station counts by a day that's nearer to the date (rule 12). It never falls back on a day that's as near or farther, and no value or correction undoes it.
-16. Files with no withdrawals give the table and the exit code that they gave before there were any.
-17. A station gets the warning about a farther withdrawal exactly when it counts and is withdrawn for a day in the window.
-18. A station gets the warning about different values exactly when it counts, and the day by which it counts has two `current` lines with different amounts and no correction.
-19. A station gets each warning once, however many basins list it and whichever file is read first. A warning changes neither the table nor the exit code.
-20. No table is printed from an ordinary file that's seen to change while it's read, be it the basins file or a network's. Replacing a file by `mv` isn't such a change, and gives one version's table. So does a file that's named twice.
-21. No table is printed from a pipe or a terminal that's named more than once, under any names, and the run doesn't wait for its input.
+4. A line gives a whole record or is rejected. A line that was cut short never passes for a smaller value.
+5. A record is used exactly when it's for a day in the window, and then it reaches each of its station's basins, and no other. Without `--within`, or with `--within 0`, the window is the date alone.
+6. Nobody who reads the basins sees a record half applied: not one sum without the other, nor one of a station's basins without the rest, even when the record moves the station to another day.
+7. The same files give the same table and the same warnings, whichever task runs first.
+8. The index is the nearest whole percentage, with a half rounded up. It's absent exactly when the median sum is zero.
+9. Every station of a basin is shown once, as counted or as left out. One that's left out is shown as withdrawn if it's withdrawn for any day in the window. If not, it's shown as lacking a median if it has any value in the window. Otherwise it lacks a current value, and a median too unless it has one for the date itself.
+10. Only a station that counts gets a warning, and it gets each one once, however many basins list it. It gets one about a farther withdrawal exactly when it's withdrawn for a day in the window. It gets one about different values exactly when the day by which it counts has two `current` lines with different amounts and no correction. A warning changes neither the table nor the exit code.
+11. No table is printed when an option is given more than once, or when a pipe or a terminal is named more than once, under any names. The run doesn't wait for the input of such a pipe or terminal.
+12. No table is printed from an ordinary file that's seen to change while it's read, be it the basins file or a network's. Replacing a file by `mv` isn't such a change, and gives one version's table. So does a file that's named twice.
 
 ## Other rules
 - Only one mistake in the command line is reported, so if several options are repeated, just the first repeat is named. Nothing after `--help` is read, so a repeat there, even of `--help`, gives the help and exit code 0.
@@ -38,7 +28,6 @@ None.
 - The refusal of a pipe or a terminal has the first name that's a repeat. `/dev/tty` is a name of the run's own terminal, which is found the Linux way. `/dev/console` and `/dev/tty0` count as terminals of their own. Other devices, such as `/dev/null`, may be named twice.
 - A bad line is reported even if it's for a day outside the window or for a station that's in no basin.
 - An amount with a sign or a fraction is rejected, so a marker for "missing" such as -99.9 never counts. Zero is a value. No amount is refused as implausible, up to 2^63 - 1.
-- A correction always gives millimetres, and can't withdraw a value. Only a `withdrawn` line does that.
 - A correction counts even if there was no earlier value. To change a median, write a later one.
 - February 29 needs its own median, or the date's. In a year that has no February 29, a median for it isn't used.
 - Dates run from 0000-01-01 to 9999-12-31, and a window stops there too.

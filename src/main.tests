@@ -524,7 +524,7 @@ test "a withdrawal for a day outside the window does nothing" with scenarios {
   })
 }
 
-// This is rule 12 of NOTES.md.
+// This is rule 2 of NOTES.md.
 test "widening the window to take in a withdrawal doesn't drop a counted station" with scenarios {
   within = each(0, 2, 3, 15)
   warning = "snowpack: 07M12: counts by 2027-04-01, though withdrawn for a farther day\n"
