@@ -1,10 +1,6 @@
 // These tests run the real main on a simulated machine.
-import file_details
-import sim
-import server/scenarios { CommandResult, main_host, run_command, start_command, write_file }
-import ./model { Entry, Listing, Query, Site, Word }
-
-const options = "--date 2027-04-01 --basins basins"
+import server/scenarios { CommandResult, run_command, start_command, write_file }
+import ./end_to_end/machine { options, refusal, with_files }
 
 const basins = """
   Animas = A B C
@@ -45,12 +41,7 @@ const corrected_table = """
   """
 
 fn with_tool(scene: fn()) {
-  files = [("basins", basins), ("courses", courses), ("sensors", sensors)]
-  scenarios.run(main, autostart: false, files: files.map(x => (x.0, x.1.bytes)), scene)
-}
-
-fn refusal(message: Str) -> CommandResult {
-  CommandResult { exit_code: 2, stderr: "snowpack: {message}\n" }
+  with_files([("basins", basins), ("courses", courses), ("sensors", sensors)], scene)
 }
 
 test "the table uses the date's records from every network" with scenarios {
@@ -759,304 +750,6 @@ test "whatever fails, and in any order of tasks, the table is right or isn't pri
 
       // The simulator killed it.
       else => expect result.exit_code == 137 and result.stdout == ""
-    }
-  })
-}
-
-// The comment is longer than a first read, so a change can come between the lines around it.
-fn long_file(first: Str, last: Str) -> Text { "{first}\n{"#".repeat(5000)}\n{last}\n" }
-
-fn values_of(millimetres: Int) -> Text {
-  long_file("A current 2027-04-01 {millimetres} mm", "B current 2027-04-01 {millimetres} mm")
-}
-
-fn with_live_file(scene: fn()) {
-  with_tool(() => {
-    write_file("basins", "Gila = A B\n")
-    write_file("medians", "A median 04-01 100 mm\nB median 04-01 100 mm\n")
-    write_file("live", values_of(100))
-    scene()
-  })
-}
-
-test "a network's file that's overwritten during a run never gives a mixed index" with scenarios {
-  operation = each(1..=40)
-  with_live_file(() => {
-    (result, change) = sim.pause_at_file_operation(
-      operation,
-      1m,
-      () => run_command("{options} medians live"),
-      _ => write_file("live", values_of(200)),
-    )
-
-    if operation == 40 { expect change is none }  // So no operation was left out.
-    if result.exit_code == 0 {
-      expect result.stdout.lines()[1].words().get(1) is some("100%" | "200%")
-    } else {
-      expect result == refusal("live: it changed while it was being read")
-    }
-  })
-}
-
-// The ways to give a file new contents. The first four write to the file itself.
-type Refresh = overwrite | overwrite_keeping_time | append | shorten | move | move_keeping_backup
-
-fn Refresh.apply(self, name: Str, earlier: Str, later: Str) {
-  path: Path = "./{name}"
-  main_host().run_function(() => {
-    match self {
-      :overwrite => write_file(name, later)
-      :overwrite_keeping_time => {
-        before = io.open(path).stat()
-        write_file(name, later)
-        file_details.set_times(path, before.modified, before.modified)
-      }
-      :append => write_file(name, earlier + later)
-      :shorten => write_file(name, later.cut('\n').0)
-      :move | :move_keeping_backup => {
-        if self is :move_keeping_backup { io.rename(path, "backup") }
-        write_file("download", later)
-        io.rename("download", path)
-      }
-    }
-  })
-}
-
-// Returns the result of a run with each version, and of one for each moment at which it can change.
-fn results_around(
-  refresh: Refresh,
-  name: Str,
-  earlier: Str,
-  later: Str,
-  networks: Str,
-) -> (CommandResult, CommandResult, List<CommandResult>) {
-  command = "{options} {networks}"
-  refresh.apply(name, earlier, later)
-  with_later = run_command(command)
-  var results = List<CommandResult>()
-  loop {
-    write_file(name, earlier)
-    (result, change) = sim.pause_at_file_operation(
-      results.size + 1,
-      1m,
-      () => run_command(command),
-      _ => refresh.apply(name, earlier, later),
-    )
-
-    if change is none { return (result, with_later, results) }
-    results.push(result)
-  }
-}
-
-test "however and whenever a file changes, the run uses one version or is refused" with scenarios {
-  refresh = each(Refresh.all)
-  (name, networks) = each(
-    ("basins", "medians live"),
-    ("live", "medians live"),
-    ("live", "live medians live"),
-    ("live", "./live medians live"),
-  )
-  (earlier, later) = if name == "live" {
-    (values_of(100), values_of(200))
-  } else {
-    (long_file("Gila = A", "Salt = B"), long_file("Salt = A", "Gila = B"))
-  }
-
-  with_live_file(() => {
-    (with_earlier, with_later, results) = results_around(refresh, name, earlier, later, networks)
-    expect with_earlier.exit_code == 0 and with_later.exit_code == 0 and with_earlier != with_later
-
-    // A change before the file is read gives the later version, and one after it the earlier.
-    var phases = results + [with_earlier]
-    phases.dedup()
-    if refresh is :move | :move_keeping_backup {
-      expect phases == [with_later, with_earlier]
-    } else {
-      expect phases
-        == [with_later, refusal("{name}: it changed while it was being read"), with_earlier]
-    }
-  })
-}
-
-test "if one of a file's names is given a new file, neither file's lines are lost" with scenarios {
-  operation = each(1..=60)
-  with_live_file(() => {
-    write_file("medians", "A median 04-01 100 mm\nB median 04-01 100 mm\nC median 04-01 100 mm\n")
-    write_file("basins", "Gila = A B C\n")
-    main_host().run_function(() => file_details.make_hard_link("live", "latest"))
-    command = "{options} live medians latest"
-    with_earlier = run_command(command)
-    (result, change) = sim.pause_at_file_operation(
-      operation,
-      1m,
-      () => run_command(command),
-      _ => Refresh.move.apply("latest", "", "C current 2027-04-01 400 mm\n"),
-    )
-
-    if operation == 60 { expect change is none }  // So no operation was left out.
-    with_later = run_command(command)
-    expect [with_earlier, with_later, refusal("latest: it changed while it was being read")].has(
-      result
-    )
-  })
-}
-
-table LineEnd | text: Str {
-  lf          | "\n"
-  cr_lf       | "\r\n"
-  cr          | "\r"
-}
-
-type LineEnds = List<LineEnd> where it.size > 0
-
-// Takes the line ends in turn, since a file that was pieced together may mix them.
-fn join_lines(lines: [List<u8>], ends: LineEnds) -> List<u8> {
-  var file = List<u8>()
-  for at, line in lines {
-    if at > 0 { file.extend(ends[(at - 1) % ends.size].text) }
-    file.extend(line)
-  }
-
-  file
-}
-
-// Compares the exit code and every byte of both outputs with the model's.
-fn expect_to_match_model(
-  query: Query,
-  listings: [Listing],
-  networks: [List<Entry>],
-  ends: LineEnds,
-) {
-  names = List.filled_by(networks.size, model.network_name)
-  with_tool(() => {
-    write_file("basins", join_lines(listings.map(listing => listing.line().into_bytes()), ends))
-    for index, network in networks {
-      write_file(names[index], join_lines(network.map(entry => entry.line(query.date)), ends))
-    }
-
-    expect run_command("{query.options()} --basins basins {names.join(" ")}")
-      == model.expected_result(query, listings, networks)
-  })
-}
-
-type Listings = List<Listing> where it.size > 0
-type Networks = List<List<Entry>> where 1 <= it.size <= 5
-
-test "any basins, date, window and lines give what the model does" (
-  query: Query,
-  listings: Listings,
-  networks: Networks,
-  ends: LineEnds,
-) with scenarios {
-  expect_to_match_model(query, listings, networks, ends)
-
-  // Withdrawals would otherwise hide most of the stations' figures.
-  amounts = networks.map(entries => entries.filter(entry => entry.word is not :withdrawn))
-  expect_to_match_model(query, listings, amounts, ends)
-}
-
-type AmountWord = Word where it is not :withdrawn
-
-// These are all valid, and their amounts are small, so that they often compete and often tie.
-data Rival { site: Site, word: AmountWord, is_for_another_day: Bool, millimetres: u8 }
-
-fn Rival.entry(self) -> Entry {
-  Entry {
-    site: @site,
-    word: @word,
-    millimetres: @millimetres,
-    twist: if @is_for_another_day { :other_day } else { none },
-  }
-}
-
-fn overlapping_basins() -> List<Listing> {
-  [
-    Listing { region: :gila, sites: [:a, :capital_a] },
-    Listing { region: :salt, sites: [:course, :sensor, :capital_a, :a] },
-  ]
-}
-
-test "the table matches a model that reads the files one by one" (networks: [List<Rival>; 3])
-    with scenarios {
-  entries = networks.map(rivals => rivals.map(Rival.entry))
-  query = Query { date: Date { year: 2027, month: 4, day: 1 }, within: none }
-  expect_to_match_model(query, overlapping_basins(), entries, [:lf])
-}
-
-// These crowd two stations' records into five days, so that days often compete and often tie.
-data Survey { is_course: Bool, word: AmountWord, days_later: NearShift, millimetres: u8 }
-type NearShift = Int where -2 <= it <= 2
-type NearReach = Int where 1 <= it <= 2
-
-fn Survey.entry(self) -> Entry {
-  site: Site = if @is_course { :course } else { :a }
-  Entry { site, word: @word, millimetres: @millimetres, twist: :days_later(@days_later) }
-}
-
-table Turn    | date: Str {
-  new_year    | "2027-01-01"
-  old_year    | "2026-12-31"
-  leap_day    | "2028-02-29"
-  leap_march  | "2028-03-01"
-  plain_march | "2027-03-01"
-}
-
-test "a crowded window at the turn of a month matches the model" (
-  turn: Turn,
-  within: NearReach,
-  networks: [List<Survey>; 3],
-) with scenarios {
-  query = Query { date: Date.parse(turn.date) else panic("the date is valid"), within }
-  entries = networks.map(surveys => surveys.map(Survey.entry))
-  expect_to_match_model(query, overlapping_basins(), entries, [:lf])
-}
-
-// There are few of these, so that a nearer day is often left. Each may go on any line of any file.
-data Withdrawal { is_course: Bool, days_later: NearShift, file: u8, line: u8 }
-type Withdrawals = List<Withdrawal> where 1 <= it.size <= 3
-
-fn mix(networks: [List<Survey>], withdrawals: Withdrawals) -> List<List<Entry>> {
-  var entries = networks.map(surveys => surveys.map(Survey.entry))
-  for each in withdrawals {
-    site: Site = if each.is_course { :course } else { :a }
-    entry = Entry { site, word: :withdrawn, millimetres: 0, twist: :days_later(each.days_later) }
-    edit lines = entries[Int(each.file) % networks.size]
-    lines.insert(Int(each.line) % (lines.size + 1), entry)
-  }
-
-  entries
-}
-
-test "a crowded window with a few withdrawals matches the model" (
-  turn: Turn,
-  within: NearReach,
-  networks: [List<Survey>; 3],
-  withdrawals: Withdrawals,
-) with scenarios {
-  query = Query { date: Date.parse(turn.date) else panic("the date is valid"), within }
-  expect_to_match_model(query, overlapping_basins(), mix(networks, withdrawals), [:lf])
-}
-
-// Returns the words of the table's one row, which has a station's own figures and its day.
-fn row_within(days: Int) -> List<Text> {
-  result = run_command("{options} --within {days} surveys")
-  expect result.exit_code == 0
-  result.stdout.lines()[1].words().map(word => "{word}")
-}
-
-test "widening the window never drops or moves a station that was counted" (
-  surveys: List<Survey>,
-  withdrawals: Withdrawals,
-) with scenarios {
-  date = Date { year: 2027, month: 4, day: 1 }
-  with_tool(() => {
-    write_file("basins", "Gila = a")
-    for entries in [surveys.map(Survey.entry), mix([surveys], withdrawals)[0]] {
-      write_file("surveys", join_lines(entries.map(entry => entry.line(date)), [:lf]))
-      rows = [0, 1, 2, 15].map(row_within)
-      for at in 1..rows.size {
-        if rows[at - 1][4] == "a" { expect rows[at] == rows[at - 1] }
-      }
     }
   })
 }
