@@ -4,6 +4,8 @@ import server/scenarios { run_command, write_file }
 import ./machine { options, with_files }
 import ./model { Entry, Listing, Query, Site, Word }
 
+const april_1 = Date { year: 2027, month: 4, day: 1 }
+
 table LineEnd | text: Str {
   lf          | "\n"
   cr_lf       | "\r\n"
@@ -59,17 +61,13 @@ test "any basins, date, window and lines give what the model does" (
 }
 
 type AmountWord = Word where it is not :withdrawn
+type NearShift = Int where -2 <= it <= 2
 
 // These are all valid, and their amounts are small, so that they often compete and often tie.
-data Rival { site: Site, word: AmountWord, is_for_another_day: Bool, millimetres: u8 }
+data Survey { site: Site, word: AmountWord, days_later: NearShift, millimetres: u8 }
 
-fn Rival.entry(self) -> Entry {
-  Entry {
-    site: @site,
-    word: @word,
-    millimetres: @millimetres,
-    twist: if @is_for_another_day { :other_day } else { none },
-  }
+fn Survey.entry(self) -> Entry {
+  Entry { site: @site, word: @word, millimetres: @millimetres, twist: :days_later(@days_later) }
 }
 
 fn overlapping_basins() -> List<Listing> {
@@ -79,22 +77,20 @@ fn overlapping_basins() -> List<Listing> {
   ]
 }
 
-test "the table matches a model that reads the files one by one" (networks: [List<Rival>; 3])
-    with scenarios {
-  entries = networks.map(rivals => rivals.map(Rival.entry))
-  query = Query { date: Date { year: 2027, month: 4, day: 1 }, within: none }
+type TwoDaySurvey = Survey where it.days_later is 0 | 1
+
+test "with no window, records that crowd the date and the next day match the model" (
+  networks: [List<TwoDaySurvey>; 3],
+) with scenarios {
+  entries = networks.map(surveys => surveys.map(Survey.entry))
+  query = Query { date: april_1, within: none }
   expect_to_match_model(query, overlapping_basins(), entries, [:lf])
 }
 
 // These crowd two stations' records into five days, so that days often compete and often tie.
-data Survey { is_course: Bool, word: AmountWord, days_later: NearShift, millimetres: u8 }
-type NearShift = Int where -2 <= it <= 2
+type BusySite = Site where it is :a | :course
+type BusySurvey = Survey where BusySite.of(it.site) is not none
 type NearReach = Int where 1 <= it <= 2
-
-fn Survey.entry(self) -> Entry {
-  site: Site = if @is_course { :course } else { :a }
-  Entry { site, word: @word, millimetres: @millimetres, twist: :days_later(@days_later) }
-}
 
 table Turn    | date: Str {
   new_year    | "2027-01-01"
@@ -107,7 +103,7 @@ table Turn    | date: Str {
 test "a crowded window at the turn of a month matches the model" (
   turn: Turn,
   within: NearReach,
-  networks: [List<Survey>; 3],
+  networks: [List<BusySurvey>; 3],
 ) with scenarios {
   query = Query { date: Date.parse(turn.date) else panic("the date is valid"), within }
   entries = networks.map(surveys => surveys.map(Survey.entry))
@@ -115,16 +111,15 @@ test "a crowded window at the turn of a month matches the model" (
 }
 
 // There are few of these, so that a nearer day is often left. Each may go on any line of any file.
-data Withdrawal { is_course: Bool, days_later: NearShift, file: u8, line: u8 }
+data Withdrawal { site: BusySite, days_later: NearShift, file: u8, line: u8 }
 type Withdrawals = List<Withdrawal> where 1 <= it.size <= 3
 
-fn mix(networks: [List<Survey>], withdrawals: Withdrawals) -> List<List<Entry>> {
+fn mix(networks: [List<BusySurvey>], withdrawals: Withdrawals) -> List<List<Entry>> {
   var entries = networks.map(surveys => surveys.map(Survey.entry))
-  for each in withdrawals {
-    site: Site = if each.is_course { :course } else { :a }
-    entry = Entry { site, word: :withdrawn, millimetres: 0, twist: :days_later(each.days_later) }
-    edit lines = entries[Int(each.file) % networks.size]
-    lines.insert(Int(each.line) % (lines.size + 1), entry)
+  for Withdrawal { site, days_later, file, line } in withdrawals {
+    entry = Entry { site, word: :withdrawn, millimetres: 0, twist: :days_later(days_later) }
+    edit lines = entries[Int(file) % networks.size]
+    lines.insert(Int(line) % (lines.size + 1), entry)
   }
 
   entries
@@ -133,7 +128,7 @@ fn mix(networks: [List<Survey>], withdrawals: Withdrawals) -> List<List<Entry>> 
 test "a crowded window with a few withdrawals matches the model" (
   turn: Turn,
   within: NearReach,
-  networks: [List<Survey>; 3],
+  networks: [List<BusySurvey>; 3],
   withdrawals: Withdrawals,
 ) with scenarios {
   query = Query { date: Date.parse(turn.date) else panic("the date is valid"), within }
@@ -148,14 +143,12 @@ fn row_within(days: Int) -> List<Text> {
 }
 
 test "widening the window never drops or moves a station that was counted" (
-  surveys: List<Survey>,
+  surveys: List<BusySurvey>,
   withdrawals: Withdrawals,
 ) with scenarios {
-  date = Date { year: 2027, month: 4, day: 1 }
-  with_files([], () => {
-    write_file("basins", "Gila = a")
+  with_files([("basins", "Gila = a")], () => {
     for entries in [surveys.map(Survey.entry), mix([surveys], withdrawals)[0]] {
-      write_file("surveys", join_lines(entries.map(entry => entry.line(date)), [:lf]))
+      write_file("surveys", join_lines(entries.map(entry => entry.line(april_1)), [:lf]))
       rows = [0, 1, 2, 15].map(row_within)
       for at in 1..rows.size {
         if rows[at - 1][4] == "a" { expect rows[at] == rows[at - 1] }
