@@ -12,33 +12,7 @@ fn values_of(millimetres: Int) -> Text {
   long_file("A current 2027-04-01 {millimetres} mm", "B current 2027-04-01 {millimetres} mm")
 }
 
-fn with_live_file(scene: fn()) {
-  with_files([], () => {
-    write_file("basins", "Gila = A B\n")
-    write_file("medians", "A median 04-01 100 mm\nB median 04-01 100 mm\n")
-    write_file("live", values_of(100))
-    scene()
-  })
-}
-
-test "a network's file that's overwritten during a run never gives a mixed index" with scenarios {
-  operation = each(1..=40)
-  with_live_file(() => {
-    (result, change) = sim.pause_at_file_operation(
-      operation,
-      1m,
-      () => run_command("{options} medians live"),
-      _ => write_file("live", values_of(200)),
-    )
-
-    if operation == 40 { expect change is none }  // So no operation was left out.
-    if result.exit_code == 0 {
-      expect result.stdout.lines()[1].words().get(1) is some("100%" | "200%")
-    } else {
-      expect result == refusal("live: it changed while it was being read")
-    }
-  })
-}
+fn medians_of(ids: [Str]) -> Text { ids.map(id => "{id} median 04-01 100 mm\n").join("") }
 
 // The ways to give a file new contents. The first four write to the file itself.
 type Refresh = overwrite | overwrite_keeping_time | append | shorten | move | move_keeping_backup
@@ -64,31 +38,34 @@ fn Refresh.apply(self, name: Str, earlier: Str, later: Str) {
   })
 }
 
-// Returns the result of a run with each version, and of one for each moment at which it can change.
-fn results_around(
-  refresh: Refresh,
-  name: Str,
-  earlier: Str,
-  later: Str,
-  networks: Str,
-) -> (CommandResult, CommandResult, List<CommandResult>) {
-  command = "{options} {networks}"
-  refresh.apply(name, earlier, later)
-  with_later = run_command(command)
-  var results = List<CommandResult>()
-  loop {
-    write_file(name, earlier)
-    (result, change) = sim.pause_at_file_operation(
-      results.size + 1,
-      1m,
-      () => run_command(command),
-      _ => refresh.apply(name, earlier, later),
-    )
+// The results of a run before a change, of one after it, and of one for each moment in between.
+data Runs { earlier: CommandResult, later: CommandResult, during: List<CommandResult> }
 
-    if change is none { return (result, with_later, results) }
-    results.push(result)
+// Makes the change before each of the run's file operations in turn, until there are no more.
+// `reset` puts the files back as they were.
+fn runs_around(networks: Str, reset: fn(), change: concurrent fn()) -> Runs {
+  command = "{options} {networks}"
+  reset()
+  change()
+  later = run_command(command)
+  var during = List<CommandResult>()
+  loop {
+    reset()
+    (result, changed) =
+      sim.pause_at_file_operation(during.size + 1, 1m, () => run_command(command), _ => change())
+    if changed is none { return Runs { earlier: result, later, during } }
+    during.push(result)
   }
 }
+
+// Returns the results in the order of their moments, with each stretch of equal ones given once.
+fn Runs.phases(self) -> List<CommandResult> {
+  var phases = @during + [@earlier]
+  phases.dedup()
+  phases
+}
+
+fn first_index(result: CommandResult) -> Str? { result.stdout.lines()[1].words().get(1) }
 
 test "however and whenever a file changes, the run uses one version or is refused" with scenarios {
   refresh = each(Refresh.all)
@@ -104,41 +81,47 @@ test "however and whenever a file changes, the run uses one version or is refuse
     (long_file("Gila = A", "Salt = B"), long_file("Salt = A", "Gila = B"))
   }
 
-  with_live_file(() => {
-    (with_earlier, with_later, results) = results_around(refresh, name, earlier, later, networks)
-    expect with_earlier.exit_code == 0 and with_later.exit_code == 0 and with_earlier != with_later
+  medians = medians_of(["A", "B"])
+  with_files([("basins", "Gila = A B\n"), ("medians", medians), ("live", values_of(100))], () => {
+    runs = runs_around(
+      networks,
+      reset: () => write_file(name, earlier),
+      change: () => refresh.apply(name, earlier, later),
+    )
+
+    expect runs.earlier.exit_code == 0 and runs.later.exit_code == 0 and runs.earlier != runs.later
+    if name == "live" {
+      expect first_index(runs.earlier) == "100%" and first_index(runs.later) == "200%"
+    }
 
     // A change before the file is read gives the later version, and one after it the earlier.
-    var phases = results + [with_earlier]
-    phases.dedup()
     if refresh is :move | :move_keeping_backup {
-      expect phases == [with_later, with_earlier]
+      expect runs.phases() == [runs.later, runs.earlier]
     } else {
-      expect phases
-        == [with_later, refusal("{name}: it changed while it was being read"), with_earlier]
+      expect runs.phases()
+        == [runs.later, refusal("{name}: it changed while it was being read"), runs.earlier]
     }
   })
 }
 
+fn link_latest_to_live() {
+  main_host().run_function(() => {
+    io.remove("latest")
+    file_details.make_hard_link("live", "latest")
+  })
+}
+
 test "if one of a file's names is given a new file, neither file's lines are lost" with scenarios {
-  operation = each(1..=60)
-  with_live_file(() => {
-    write_file("medians", "A median 04-01 100 mm\nB median 04-01 100 mm\nC median 04-01 100 mm\n")
-    write_file("basins", "Gila = A B C\n")
-    main_host().run_function(() => file_details.make_hard_link("live", "latest"))
-    command = "{options} live medians latest"
-    with_earlier = run_command(command)
-    (result, change) = sim.pause_at_file_operation(
-      operation,
-      1m,
-      () => run_command(command),
-      _ => Refresh.move.apply("latest", "", "C current 2027-04-01 400 mm\n"),
+  medians = medians_of(["A", "B", "C"])
+  with_files([("basins", "Gila = A B C\n"), ("medians", medians), ("live", values_of(100))], () => {
+    runs = runs_around(
+      "live medians latest",
+      reset: link_latest_to_live,
+      change: () => Refresh.move.apply("latest", "", "C current 2027-04-01 400 mm\n"),
     )
 
-    if operation == 60 { expect change is none }  // So no operation was left out.
-    with_later = run_command(command)
-    expect [with_earlier, with_later, refusal("latest: it changed while it was being read")].has(
-      result
-    )
+    expect first_index(runs.earlier) == "100%" and first_index(runs.later) == "200%"
+    expect runs.phases()
+      == [runs.later, refusal("latest: it changed while it was being read"), runs.earlier]
   })
 }
