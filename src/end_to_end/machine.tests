@@ -9,6 +9,13 @@ pub fn with_files(files: [(Str, Str)], scene: fn()) {
   scenarios.run(main.main, autostart: false, files: files.map(x => (x.0, x.1.bytes)), scene)
 }
 
+// Runs one command on a new machine, which has just these files.
+pub fn run_on(files: [(Str, Str)], arguments: Str) -> CommandResult {
+  var result = CommandResult {}
+  with_files(files, () => { result = run_command(arguments) })
+  result
+}
+
 pub fn refusal(message: Str) -> CommandResult {
   CommandResult { exit_code: 2, stderr: "snowpack: {message}\n" }
 }
