@@ -101,6 +101,25 @@ test "a file that's named twice has its lines reported under each name" with sce
   }
 }
 
+test "a file's last name gives its corrections their rank" with scenarios {
+  late = "# Late\rA correction 2027-04-01 80 mm\r\nA median 04-01 -99.9 mm\n"
+  earlier = "A correction 2027-04-01 90 mm\nA current 2027-04-01 900 mm\nA median 04-01 100 mm\n"
+  files = [("basins", "Animas = A\n"), ("late", late), ("records", earlier)]
+  expect run_on(files, "{options} late records ./late") == CommandResult {
+    exit_code: 1,
+    stdout: """
+      Basin   Index  Current mm  Median mm  Counted  Left out
+      Animas    80%          80        100  A        -
+
+      """,
+    stderr: """
+      snowpack: late:3: the amount must be a whole number of millimetres, from 0 to 2^63 - 1
+      snowpack: ./late:3: the amount must be a whole number of millimetres, from 0 to 2^63 - 1
+
+      """,
+  }
+}
+
 test "a table that can't be written is reported" with scenarios {
   with_files(two_basins, () => {
     process = start_command("{options} courses")

@@ -34,6 +34,21 @@ test "a byte-order mark where two basins files were joined doesn't split a basin
   expect run_on(files, "{options} courses sensors") == CommandResult { stdout: two_basins_table }
 }
 
+test "line ends may be mixed, and names that look alike are one basin" with scenarios {
+  basins = "\u{feff}Río Grande = B A\r\n# Added\rGila = a\nRi\u{301}o  Grande\u{200b} = A C"
+  records = "\u{feff}A current 2027-04-01 90 mm\r\n# Medians\rA median 04-01 100 mm\n"
+    + "B\tcurrent\t2027-04-01\t60\tmm\n\nB median 04-01 100 mm"
+  expect run_on([("basins", basins), ("records", records)], "{options} records") == CommandResult {
+    stdout: """
+      Basin       Index  Current mm  Median mm  Counted  Left out
+      Río Grande    75%         150        200  B        C (no current value or median)
+                                                A
+      Gila            -           0          0  -        a (no current value or median)
+
+      """,
+  }
+}
+
 test "rejected lines are reported and change nothing, and the rest are used" with scenarios {
   late = "\nC median 04-01 -99 mm\nB correction 2027-04-01 400 mm\nA correction 2027-04-01 3"
   files = two_basins + [("late", late)]
@@ -55,13 +70,15 @@ test "stations that are in no basin are named, and an empty file is fine" with s
     == CommandResult { stdout: two_basins_table, stderr: "snowpack: far: in no basin: b Y\n" }
 }
 
-test "there's no table if a file is missing" with scenarios {
-  expect run_on(two_basins, "{options} courses lost") == refusal("lost: no such file or folder")
+test "there's no table if a file is missing, however often it's named" with scenarios {
+  networks = each("courses lost", "lost courses lost")
+  expect run_on(two_basins, "{options} {networks}") == refusal("lost: no such file or folder")
 }
 
 test "there's no table if the basins file is wrong" with scenarios {
   (basins, message) = each(
     ("Animas = A\nDolores B", "basins:2: expected BASIN = STATION..."),
+    ("Animas = A\r# Added\r\n\rDolores B\n", "basins:4: expected BASIN = STATION..."),
     ("# none yet", "basins: it names no basin"),
   )
   expect run_on([("basins", basins), ("courses", courses)], "{options} courses") == refusal(message)

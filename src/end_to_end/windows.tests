@@ -155,3 +155,28 @@ test "February 29 is one of a leap year's days" with scenarios {
       """,
   }
 }
+
+test "the widest window takes in the fifteenth day on each side, and no more" with scenarios {
+  records = """
+    A current 2027-02-14 50 mm
+    A median 03-01 100 mm
+    A withdrawn 2027-03-17
+    B current 2027-02-13 70 mm
+    B median 03-01 100 mm
+    C current 2027-03-16 30 mm
+    C median 03-16 60 mm
+    C withdrawn 2027-02-14
+    D current 2027-02-28 10 mm
+    D median 02-29 20 mm
+    """
+  files = [("basins", "Gila = A B C D\n"), ("records", records)]
+  expect run_on(files, "--date 2027-03-01 --within +15 --basins basins records") == CommandResult {
+    stdout: """
+      Basin  Index  Current mm  Median mm  Counted         Left out
+      Gila     50%          50        100  A (2027-02-14)  B (no current value)
+                                                           C (withdrawn)
+                                                           D (no median)
+
+      """,
+  }
+}

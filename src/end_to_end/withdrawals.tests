@@ -129,6 +129,21 @@ test "a bad withdrawal is rejected, and takes no station out" with scenarios {
   }
 }
 
+test "a withdrawal that has an amount is rejected for that, whatever else is wrong" with scenarios {
+  records = "A current 2027-04-01 90 mm\nA median 04-01 100 mm\n"
+  mine = "A, withdrawn 2027-02-30 0 mm\n"
+  files = [("basins", "Gila = A\n"), ("records", records), ("mine", mine)]
+  expect run_on(files, "{options} records mine") == CommandResult {
+    exit_code: 1,
+    stdout: """
+      Basin  Index  Current mm  Median mm  Counted  Left out
+      Gila     90%          90        100  A        -
+
+      """,
+    stderr: "snowpack: mine:1: expected STATION KIND DATE AMOUNT mm, or STATION withdrawn DATE\n",
+  }
+}
+
 test "a withdrawal for a station that's in no basin is named" with scenarios {
   mine = "08N07 withdrawn 2027-04-01\n"
   files = one_basin + [("mine", mine)]
