@@ -75,20 +75,6 @@ fn send_for_every_site(board: Board, kind: Kind) {
   }
 }
 
-test "at every step, both sums cover the same stations, and the basins agree" {
-  (board, basins) = set_up(three_basins())
-  with Basins = take basins {
-    // One task has the current values, one the corrections and one the medians.
-    _ = sim.always(
-      () => is_consistent([Basins.summary(0), Basins.summary(1), Basins.summary(2)]),
-      () => simulate(only: [], () => cores.map(Kind.all, kind => send_for_every_site(board, kind))),
-    )
-
-    expect board.snapshot().map(each => (each.current_sum, each.median_sum))
-      == [(22, 33), (220, 330), (20, 30)]
-  }
-}
-
 // Each day has its own amounts, so the sums show whether they're both from the day that's listed.
 fn is_one_days_pair(summary: Summary) -> Bool {
   offset = day_of(summary, :ridge) else return true
@@ -107,40 +93,55 @@ fn send_day(board: Board, offset: NearOffset) {
   }
 }
 
-test "at every step, a station that's moving to a nearer day has one day's pair in every basin" {
-  offsets: List<NearOffset> = [1, -1, 0]
-  (board, basins) = set_up(three_basins())
-  with Basins = take basins {
-    _ = sim.always(
-      () => is_moved_whole([Basins.summary(0), Basins.summary(1), Basins.summary(2)]),
-      () => simulate(only: [], () => cores.map(offsets, offset => send_day(board, offset))),
-    )
-
-    expect board.snapshot().map(each => day_of(each, :ridge)) == [0, 0, 0]
-  }
-}
-
 fn withdraw_ridge(board: Board) {
   expect board.post(Site.ridge.id, :withdrawal(0))
   expect board.snapshot().all(each => (each.current_sum, each.median_sum) == (0, 0))
 }
 
-test "at every step, a station that's being withdrawn is in all of its basins or in none" {
+// What one task does. It isn't a closure, which wouldn't see the basins that run_together provides.
+type Job = every_site(Kind) | ridge_day(NearOffset) | ridge_withdrawal
+
+fn Job.run(self, board: Board) {
+  match self {
+    :every_site(kind) => send_for_every_site(board, kind)
+    :ridge_day(offset) => send_day(board, offset)
+    :ridge_withdrawal => withdraw_ridge(board)
+  }
+}
+
+// Runs the jobs at the same time, in many orders, and checks the rule at every step. The `earlier`
+// ones have finished by then. Returns the basins as they end up.
+fn run_together(
+  jobs: [Job],
+  rule: concurrent fn([Summary]) -> Bool,
+  earlier: [Job] = [],
+) -> List<Summary> {
   (board, basins) = set_up(three_basins())
   with Basins = take basins {
-    // Two tasks bring the station's days, while the third withdraws it for the date.
-    send_day(board, 1)
+    for job in earlier { job.run(board) }
     _ = sim.always(
-      () => is_moved_whole([Basins.summary(0), Basins.summary(1), Basins.summary(2)]),
-      () => simulate(only: [], () => cores.map([0, 1, 2], task => match task {
-        0 => send_day(board, -1)
-        1 => send_day(board, 0)
-        else => withdraw_ridge(board)
-      })),
+      () => rule([Basins.summary(0), Basins.summary(1), Basins.summary(2)]),
+      () => simulate(only: [], () => cores.map(jobs, job => job.run(board))),
     )
 
-    expect board.snapshot().all(each => each.left_out.has(LeftOut { id: "R", lack: :withdrawn }))
+    board.snapshot()
   }
+}
+
+test "at every step, both sums cover the same stations, and the basins agree" {
+  basins = run_together(Kind.all.map(kind => Job.every_site(kind)), is_consistent)
+  expect basins.map(each => (each.current_sum, each.median_sum)) == [(22, 33), (220, 330), (20, 30)]
+}
+
+test "at every step, a station that's moving to a nearer day has one day's pair in every basin" {
+  basins = run_together([:ridge_day(1), :ridge_day(-1), :ridge_day(0)], is_moved_whole)
+  expect basins.map(each => day_of(each, :ridge)) == [0, 0, 0]
+}
+
+test "at every step, a station that's being withdrawn is in all of its basins or in none" {
+  jobs: [Job] = [:ridge_day(-1), :ridge_day(0), :ridge_withdrawal]
+  basins = run_together(jobs, is_moved_whole, earlier: [:ridge_day(1)])
+  expect basins.all(each => each.left_out.has(LeftOut { id: "R", lack: :withdrawn }))
 }
 
 type Step = post(Post) | withdraw(Site, NearOffset) | look
