@@ -1,6 +1,6 @@
 #!/usr/bin/env python3
 # Tries every two names of each sort of pipe and of a terminal, in every two places of the command
-# line. Nothing is written to those that should be refused, so a run that waits for them times out.
+# line. Those that should be refused start out silent, so a run that waits for them times out.
 import itertools
 import os
 import subprocess
@@ -38,6 +38,8 @@ def expect_refusals(names, **how):
             [first, second],
             [first, "records", second],
             ["basins", first, second],
+            ["basins", "records", first, second],
+            ["basins", first, "records", second],
             ["basins", first, "records", second, first],
             ["silent", first, second],
         ]:
@@ -61,7 +63,12 @@ os.link("fifo", "hard")
 
 expect_refusals(["fifo", "./fifo", os.path.abspath("fifo"), "symbolic", "hard"])
 
-pipe, _writer = os.pipe()
+# A pipe is refused while it's empty, once it has a line, and after its writer has finished.
+pipe, writer = os.pipe()
+expect_refusals(["/dev/stdin", "/dev/fd/0"], stdin=pipe)
+os.write(writer, VALUE)
+expect_refusals(["/dev/stdin", "/dev/fd/0"], stdin=pipe)
+os.close(writer)
 expect_refusals(["/dev/stdin", "/dev/fd/0"], stdin=pipe)
 
 keyboard, terminal = os.openpty()
