@@ -1,5 +1,5 @@
 #!/bin/sh
-# Runs the built program, $PROGRAM, on real files. It starts in an empty folder.
+# The built program, $PROGRAM, prints the table for real files. A script starts in an empty folder.
 set -eu
 
 echo 'Animas = A B' > basins
