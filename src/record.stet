@@ -42,20 +42,6 @@ pub fn is_blank_or_comment(line: [u8]) -> Bool {
   line.trim_start().first() is none | some('#')
 }
 
-// The claims about a window are stated in terms of this.
-pub fn When.covers(self, date: Date) -> Bool {
-  // A measurement is for its own date alone, and a median is for its day in any year.
-  claim result == match self {
-    :on(measured) => measured.day_number() == date.day_number()
-    :yearly(month, day) => (month, day) == (date.month, date.day)
-  }
-
-  match self {
-    :on(measured) => measured == date
-    :yearly(month, day) => month == date.month and day == date.day
-  }
-}
-
 pub fn parse(line: [u8]) -> Record {
   // A record accounts for the whole line, and each of its parts is the one that was written.
   claim if succeeds { spells(line, result) }
@@ -70,35 +56,40 @@ pub fn parse(line: [u8]) -> Record {
 }
 
 fn from_fields(fields: [Str]) -> Record {
-  if fields is [station, "withdrawn", date_word] {
-    if not is_station_id(station) { fail Rejection.bad_station }
-    when = parse_when(:current, date_word)  // Its date is written as a current value's is.
-    return Record { station, when, content: :withdrawal }
-  }
+  [station, kind_word, when_word, ..] = fields else fail Rejection.bad_layout
+  is_withdrawal = kind_word == "withdrawn"
 
   // The unit comes last, so that a line that's cut off inside its amount is rejected.
-  [station, kind_word, when_word, amount, "mm"] = fields else fail Rejection.bad_layout
-  if kind_word == "withdrawn" { fail Rejection.bad_layout }  // A withdrawal has no amount.
+  has_layout = if is_withdrawal { fields.size == 3 } else { fields is [_, _, _, _, "mm"] }
+  if not has_layout { fail Rejection.bad_layout }
   if not is_station_id(station) { fail Rejection.bad_station }
+  if is_withdrawal {
+    return Record { station, when: parse_date(when_word), content: :withdrawal }
+  }
+
   kind = Kind.from_name(kind_word) else fail Rejection.bad_kind
-  when = parse_when(kind, when_word)
-  millimetres = amount.parse_digits(10) else fail Rejection.bad_amount
+  when = if kind is :median { parse_day_of_year(when_word) } else { parse_date(when_word) }
+  millimetres = fields[3].parse_digits(10) else fail Rejection.bad_amount
   Record { station, when, content: :amount(kind, millimetres) }
 }
 
-fn parse_when(kind: Kind, word: Str) -> When {
-  claim if succeeds { spells_when(word, kind, result) }
+fn parse_date(word: Str) -> When {
+  claim if succeeds { spells_date(word, result) }
   claim every when: When {
-    if spells_when(word, kind, when) { succeeds and result == when }
+    if spells_date(word, when) { succeeds and result == when }
   }
 
-  match kind {
-    :current | :correction => :on(Date.parse(word) else fail Rejection.bad_date)
-    :median => {
-      date = Date.parse("{leap_year}-{word}") else fail Rejection.bad_day
-      :yearly(date.month, date.day)
-    }
+  :on(Date.parse(word) else fail Rejection.bad_date)
+}
+
+fn parse_day_of_year(word: Str) -> When {
+  claim if succeeds { spells_day_of_year(word, result) }
+  claim every when: When {
+    if spells_day_of_year(word, when) { succeeds and result == when }
   }
+
+  date = Date.parse("{leap_year}-{word}") else fail Rejection.bad_day
+  :yearly(date.month, date.day)
 }
 
 // Whether the line is a way to write the record.
@@ -107,22 +98,23 @@ pub spec fn spells(line: [u8], record: Record) -> Bool {
   is_utf8(line) and fields.size > 0 and fields[0] == record.station and match record.content {
     :amount(kind, millimetres) => fields.size == 5
       and fields[1] == kind.name
-      and spells_when(fields[2], kind, record.when)
+      and match kind {
+        :current | :correction => spells_date(fields[2], record.when)
+        :median => spells_day_of_year(fields[2], record.when)
+      }
       and fields[3].parse_digits(10) == millimetres
       and fields[4] == "mm"
-    :withdrawal => fields.size == 3
-      and fields[1] == "withdrawn"
-      and spells_when(fields[2], :current, record.when)
+    :withdrawal =>
+      fields.size == 3 and fields[1] == "withdrawn" and spells_date(fields[2], record.when)
   }
 }
 
-spec fn spells_when(word: [u8], kind: Kind, when: When) -> Bool {
-  match when {
-    :on(date) => kind is not :median and word == "{date}"
-    :yearly(month, day) => kind is :median
-      and day <= most_days_in(month)
-      and word == "{month.zero_pad(2)}-{day.zero_pad(2)}"
-  }
+spec fn spells_date(word: [u8], when: When) -> Bool { when is :on(date) and word == "{date}" }
+
+spec fn spells_day_of_year(word: [u8], when: When) -> Bool {
+  when is :yearly(month, day)
+    and day <= most_days_in(month)
+    and word == "{month.zero_pad(2)}-{day.zero_pad(2)}"
 }
 
 spec fn most_days_in(month: Int) -> Int {
@@ -143,6 +135,21 @@ pub spec fn is_id(word: [u8]) -> Bool {
 pub spec fn is_ignored(line: [u8]) -> Bool {
   words = line.word_list()
   words.size == 0 or words[0].first() == '#'
+}
+
+// Whether a record is for this day. The code that picks the records is Window.offset_of, which is
+// proved to agree with this.
+pub spec fn When.covers(self, date: Date) -> Bool {
+  // A measurement is for its own date alone, and a median is for its day in any year.
+  claim result == match self {
+    :on(measured) => measured.day_number() == date.day_number()
+    :yearly(month, day) => (month, day) == (date.month, date.day)
+  }
+
+  match self {
+    :on(measured) => measured == date
+    :yearly(month, day) => month == date.month and day == date.day
+  }
 }
 
 // A line is for a day exactly when it has that day's date, or its MM-DD if it's a median. So last

@@ -45,7 +45,7 @@ fn line_for(kind: Kind, date: Date, millimetres: Millimetres) -> Text {
 test "any record reads back" (kind: Kind, date: Date, millimetres: Millimetres) {
   read = parse(line_for(kind, date, millimetres))
   expect read.station == "05K14S" and read.content == :amount(kind, millimetres)
-  expect read.when.covers(date)
+  claim read.when.covers(date)
 }
 
 test "a line that was cut short is rejected" (kind: Kind, date: Date, millimetres: Millimetres) {
@@ -63,16 +63,16 @@ test "a damaged line is rejected, or is read as it now stands" (position: u8, by
 
 test "a measurement covers one date, and a median covers that day in every year" {
   last_year = Date { ..april_1, year: 2026 }
-  expect not When.on(april_1).covers(last_year)
-  expect When.yearly(4, 1).covers(last_year)
-  expect not When.yearly(4, 2).covers(april_1) and not When.yearly(3, 1).covers(april_1)
+  claim not When.on(april_1).covers(last_year)
+  claim When.yearly(4, 1).covers(last_year)
+  claim not When.yearly(4, 2).covers(april_1) and not When.yearly(3, 1).covers(april_1)
 }
 
 test "February 29 has a median of its own" {
   leap_day = Date { year: 2028, month: 2, day: 29 }
-  expect When.yearly(2, 29).covers(leap_day)
-  expect not each(When.yearly(2, 28), When.yearly(3, 1)).covers(leap_day)
-  expect not When.yearly(2, 29).covers(Date { year: 2027, month: 3, day: 1 })
+  claim When.yearly(2, 29).covers(leap_day)
+  claim not When.yearly(2, 28).covers(leap_day) and not When.yearly(3, 1).covers(leap_day)
+  claim not When.yearly(2, 29).covers(Date { year: 2027, month: 3, day: 1 })
 }
 
 test "blank lines and comments aren't records" {
