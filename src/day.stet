@@ -72,12 +72,6 @@ spec fn is_written_after(a: Reading, b: Reading) -> Bool {
     or (a.position.file == b.position.file and a.position.line > b.position.line)
 }
 
-pub proof fn arrival_order_is_ignored(day: Day, a: Reading, b: Reading) {
-  require a.position != b.position
-
-  claim day.after(a).after(b) == day.after(b).after(a)
-}
-
 // Whether the day holds the last correction among the readings, or else the last ordinary
 // value, and the last median. "Last" goes by where they were written, and not by the list's order.
 // It also has to know whether those readings leave it disputed.
@@ -105,6 +99,13 @@ spec fn is_last(held: Reading?, kind: Kind, readings: [Reading]) -> Bool {
   }
 }
 
+// Whether no two different readings have the same position, as no two lines do.
+pub spec fn are_written_apart(readings: [Reading]) -> Bool {
+  every x in readings {
+    every y in readings { x.position != y.position or x == y }
+  }
+}
+
 pub proof fn after_keeps_last(day: Day, earlier: [Reading], reading: Reading) {
   require holds_last(day, earlier)
 
@@ -120,9 +121,7 @@ pub proof fn any_arrival_order_is_ignored(
 ) {
   require holds_last(a, a_readings), holds_last(b, b_readings)
   require every each: Reading { a_readings.has(each) == b_readings.has(each) }
-  require every x in a_readings {
-    every y in a_readings { x.position != y.position or x == y }
-  }
+  require are_written_apart(a_readings)
 
   claim a == b
 }

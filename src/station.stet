@@ -215,7 +215,7 @@ pub proof fn any_arrival_order_gives_one_pair(
 ) {
   require holds_last(a, a_updates), holds_last(b, b_updates)
   require every each: Update { a_updates.has(each) == b_updates.has(each) }
-  require are_written_apart(readings_in(a_updates))
+  require day.are_written_apart(readings_in(a_updates))
 
   claim a.pair() == b.pair() and a.lack() == b.lack()
 
@@ -238,7 +238,7 @@ pub proof fn widening_keeps_the_pair(
   reach: Size,
 ) {
   require holds_last(narrow, updates.filter(each => distance_of(each) <= reach))
-  require holds_last(wide, updates), are_written_apart(readings_in(updates))
+  require holds_last(wide, updates), day.are_written_apart(readings_in(updates))
 
   claim if narrow.pair() is some(pair) { wide.pair() == pair }
 
@@ -269,7 +269,6 @@ pub proof fn widening_keeps_the_pair(
 pub proof fn withdrawn_value_never_counts(station: Station, updates: [Update], withdrawn: Offset) {
   require holds_last(station, updates), updates.has(:withdrawal(withdrawn))
 
-  claim if station.pair() is some(pair) { pair.offset != withdrawn }
   claim if station.pair() is some(pair) { pair.offset.abs() < withdrawn.abs() }
   claim station.lack() == :withdrawn
 }
@@ -303,11 +302,5 @@ pub proof fn doubts_follow_the_updates(station: Station, updates: [Update]) {
     station.doubts(pair.offset).has(:different_values)
       == (day.has_different_values(readings)
         and every each in readings { each.kind != :correction })
-  }
-}
-
-spec fn are_written_apart(readings: [Reading]) -> Bool {
-  every x in readings {
-    every y in readings { x.position != y.position or x == y }
   }
 }
