@@ -2,7 +2,7 @@
 import ./day { Offset }
 import ./percent { Total }
 import ./record { Millimetres, StationId }
-import ./station { Doubt, Lack, Pair, Station, Update, is_missing, is_paired }
+import ./station { Doubt, Reason, Pair, Station, Update, reason_fits, is_paired }
 
 pub type Basin {
   pub readonly name: Text,
@@ -21,7 +21,7 @@ pub type Basin {
 
 pub data Delivery { id: StationId, update: Update }
 pub data Counted { id: StationId, offset: Offset, doubts: List<Doubt> = [] }
-pub data LeftOut { id: StationId, lack: Lack }
+pub data LeftOut { id: StationId, reason: Reason }
 
 // A basin as it was at one moment.
 pub data Summary {
@@ -99,7 +99,7 @@ pub fn Basin.summary(self) -> Summary {
   }
 
   claim every each in result.left_out {
-    @stations.get(each.id) is some(station) and is_missing(station, each.lack)
+    @stations.get(each.id) is some(station) and reason_fits(station, each.reason)
   }
 
   var counted = List<Counted>(), left_out = List<LeftOut>()
@@ -107,7 +107,7 @@ pub fn Basin.summary(self) -> Summary {
     match station.pair() {
       some(Pair { offset, .. }) =>
         counted.push(Counted { id, offset, doubts: station.doubts(offset) })
-      none => left_out.push(LeftOut { id, lack: station.lack() })
+      none => left_out.push(LeftOut { id, reason: station.reason_left_out() })
     }
   }
 

@@ -49,7 +49,7 @@ test "a withdrawal takes a station out of both sums, and a correction doesn't pu
   expect basin.sums() == (350, 300)
   basin.apply("B", reading(5, :correction, 470))
   expect basin.sums() == (350, 300)
-  expect basin.summary().left_out == [LeftOut { id: "B", lack: :withdrawn }]
+  expect basin.summary().left_out == [LeftOut { id: "B", reason: :withdrawn }]
 }
 
 test "a summary lists each station once, and zero counts as a value" {
@@ -64,9 +64,9 @@ test "a summary lists each station once, and zero counts as a value" {
     median_sum: 0,
     counted: [Counted { id: "A", offset: 0 }],
     left_out: [
-      LeftOut { id: "B", lack: :median },
-      LeftOut { id: "C", lack: :current },
-      LeftOut { id: "D", lack: :both },
+      LeftOut { id: "B", reason: :no_median },
+      LeftOut { id: "C", reason: :no_value },
+      LeftOut { id: "D", reason: :no_value_or_median },
     ],
   }
 }

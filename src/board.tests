@@ -141,7 +141,7 @@ test "at every step, a station that's moving to a nearer day has one day's pair 
 test "at every step, a station that's being withdrawn is in all of its basins or in none" {
   jobs: [Job] = [:ridge_day(-1), :ridge_day(0), :ridge_withdrawal]
   basins = run_together(jobs, is_moved_whole, earlier: [:ridge_day(1)])
-  expect basins.all(each => each.left_out.has(LeftOut { id: "R", lack: :withdrawn }))
+  expect basins.all(each => each.left_out.has(LeftOut { id: "R", reason: :withdrawn }))
 }
 
 type Step = post(Post) | withdraw(Site, NearOffset) | look

@@ -50,7 +50,7 @@ fn rows_for(basin: Summary, date: Date) -> List<List<Text>> {
 
   claim every at, row in result {
     headings[5] == "Left out" and match basin.left_out.get(at) {
-      some(each) => row[5] == "{each.id} ({each.lack.message})"
+      some(each) => row[5] == "{each.id} ({each.reason.message})"
       none => row[5] == if at == 0 { "-" } else { "" }
     }
   }
@@ -61,7 +61,7 @@ fn rows_for(basin: Summary, date: Date) -> List<List<Text>> {
   index =
     percent.of_median(basin.current_sum, basin.median_sum).map(whole => "{whole}%") else absent
   counted = basin.counted.map(each => counted_cell(each, date))
-  left_out = basin.left_out.map(each => "{each.id} ({each.lack.message})")
+  left_out = basin.left_out.map(each => "{each.id} ({each.reason.message})")
 
   List.filled_by(max(counted.size, left_out.size), row => {
     figures: List<Text> = if row == 0 {
@@ -113,6 +113,6 @@ pub fn Warning.message(self, date: Date) -> Text {
   day = measured_on(date, @offset)
   match @doubt {
     :farther_withdrawal => "{@id}: counts by {day}, though withdrawn for a farther day"
-    :different_values => "{@id}: different current values for {day}"
+    :disputed => "{@id}: different current values for {day}"
   }
 }

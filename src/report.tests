@@ -16,14 +16,14 @@ test "each basin has its index, its sums and both lists of stations" {
       current_sum: 5,
       median_sum: 0,
       counted: [Counted { id: "C", offset: 0 }],
-      left_out: [LeftOut { id: "D", lack: :median }, LeftOut { id: "E", lack: :current }],
+      left_out: [LeftOut { id: "D", reason: :no_median }, LeftOut { id: "E", reason: :no_value }],
     },
     Summary {
       name: "Salt",
       current_sum: 0,
       median_sum: 0,
       counted: [],
-      left_out: [LeftOut { id: "F", lack: :both }],
+      left_out: [LeftOut { id: "F", reason: :no_value_or_median }],
     },
   ]
 

@@ -14,15 +14,16 @@ pub data Station { days: Map<Offset, Day> = Map(), nearest_withdrawal: Distance?
 // One day's value, and the median that goes with it.
 pub data Pair { offset: Offset, current: Millimetres, median: Millimetres }
 
-pub table Lack | message: Str {
-  current      | "no current value"
-  median       | "no median"
-  both         | "no current value or median"
-  withdrawn    | "withdrawn"
+// Why a station is left out.
+pub table Reason     | message: Str {
+  no_value           | "no current value"
+  no_median          | "no median"
+  no_value_or_median | "no current value or median"
+  withdrawn          | "withdrawn"
 }
 
 // A reason to check the value that a station counts by. It doesn't stop the station from counting.
-pub type Doubt = farther_withdrawal | different_values
+pub type Doubt = farther_withdrawal | disputed
 
 pub fn Station.on(self, offset: Offset) -> Day { @days.get(offset) else Day {} }
 
@@ -73,19 +74,19 @@ fn is_preferred(offset: Offset, other: Offset) -> Bool {
 }
 
 // Returns why a station that has no pair is left out.
-pub fn Station.lack(self) -> Lack {
-  claim is_missing(self, result)
+pub fn Station.reason_left_out(self) -> Reason {
+  claim reason_fits(self, result)
 
   if @nearest_withdrawal is not none { return :withdrawn }
-  if @days.any((_, day) => day.current is not none) { return :median }
-  if @on(0).median is none { :both } else { :current }
+  if @days.any((_, day) => day.current is not none) { return :no_median }
+  if @on(0).median is none { :no_value_or_median } else { :no_value }
 }
 
 // Returns the doubts about a station that counts by this day.
 pub fn Station.doubts(self, offset: Offset) -> List<Doubt> {
   var doubts = List<Doubt>()
   if @nearest_withdrawal is not none { doubts.push(:farther_withdrawal) }
-  if @on(offset).is_disputed { doubts.push(:different_values) }
+  if @on(offset).is_disputed { doubts.push(:disputed) }
   doubts
 }
 
@@ -127,14 +128,14 @@ spec fn gives_way(other: Offset, chosen: Offset) -> Bool {
   other == chosen or other.abs() > chosen.abs() or (chosen < 0 and other == -chosen)
 }
 
-pub spec fn is_missing(station: Station, lack: Lack) -> Bool {
+pub spec fn reason_fits(station: Station, reason: Reason) -> Bool {
   has_value = any offset: Offset { station.on(offset).current is not none }
   is_withdrawn = station.nearest_withdrawal is not none
-  match lack {
+  match reason {
     :withdrawn => is_withdrawn
-    :median => not is_withdrawn and has_value
-    :current => not is_withdrawn and not has_value and station.on(0).median is not none
-    :both => not is_withdrawn and not has_value and station.on(0).median is none
+    :no_median => not is_withdrawn and has_value
+    :no_value => not is_withdrawn and not has_value and station.on(0).median is not none
+    :no_value_or_median => not is_withdrawn and not has_value and station.on(0).median is none
   }
 }
 
@@ -217,7 +218,7 @@ pub proof fn any_arrival_order_gives_one_pair(
   require every each: Update { a_updates.has(each) == b_updates.has(each) }
   require day.are_written_apart(readings_in(a_updates))
 
-  claim a.pair() == b.pair() and a.lack() == b.lack()
+  claim a.pair() == b.pair() and a.reason_left_out() == b.reason_left_out()
 
   prove every offset: Offset { a.on(offset) == b.on(offset) } by {
     day.any_arrival_order_is_ignored(
@@ -270,7 +271,7 @@ pub proof fn withdrawn_value_never_counts(station: Station, updates: [Update], w
   require holds_last(station, updates), updates.has(:withdrawal(withdrawn))
 
   claim if station.pair() is some(pair) { pair.offset.abs() < withdrawn.abs() }
-  claim station.lack() == :withdrawn
+  claim station.reason_left_out() == :withdrawn
 }
 
 // A station that nobody withdrew counts whenever a day has a value and a median to go with it, and
@@ -279,7 +280,7 @@ pub proof fn only_a_withdrawal_takes_a_station_out(station: Station, updates: [U
   require holds_last(station, updates)
   require every offset: Offset { not updates.has(:withdrawal(offset)) }
 
-  claim station.lack() != :withdrawn
+  claim station.reason_left_out() != :withdrawn
   claim every offset: Offset {
     day = station.on(offset)
     if day.current is not none and (day.median else station.on(0).median) is not none {
@@ -299,7 +300,7 @@ pub proof fn doubts_follow_the_updates(station: Station, updates: [Update]) {
 
   claim if station.pair() is some(pair) {
     readings = readings_on(pair.offset, updates)
-    station.doubts(pair.offset).has(:different_values)
+    station.doubts(pair.offset).has(:disputed)
       == (day.has_different_values(readings)
         and every each in readings { each.kind != :correction })
   }

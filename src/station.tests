@@ -26,19 +26,23 @@ fn expect_pair(records: [(Kind, Offset, Millimetres)], pair: Pair, withdrawn: [O
   }
 }
 
-fn expect_lack(records: [(Kind, Offset, Millimetres)], lack: Lack, withdrawn: [Offset] = []) {
+fn expect_left_out(
+  records: [(Kind, Offset, Millimetres)],
+  reason: Reason,
+  withdrawn: [Offset] = [],
+) {
   for is_reversed in [false, true] {
     station = station_with(records, withdrawn, is_reversed)
-    expect station.pair() is none and station.lack() == lack
+    expect station.pair() is none and station.reason_left_out() == reason
   }
 }
 
 test "a station counts only once it has both values" {
   kind = each(Kind.current, Kind.correction)
   offset = each(0, -15, 15)
-  expect_lack([], :both)
-  expect_lack([(kind, offset, 1)], :median)
-  expect_lack([(:median, 0, 2)], :current)
+  expect_left_out([], :no_value_or_median)
+  expect_left_out([(kind, offset, 1)], :no_median)
+  expect_left_out([(:median, 0, 2)], :no_value)
   expect_pair([(:median, 0, 2), (kind, offset, 1)], Pair { offset, current: 1, median: 2 })
 }
 
@@ -50,8 +54,8 @@ test "a value goes with its own day's median before the date's" {
 }
 
 test "no third day's median stands in" {
-  expect_lack([(:current, each(-3, 0), 10), (:median, -2, 20)], :median)
-  expect_lack([(:median, -1, 30)], :both)
+  expect_left_out([(:current, each(-3, 0), 10), (:median, -2, 20)], :no_median)
+  expect_left_out([(:median, -1, 30)], :no_value_or_median)
 }
 
 test "the nearer day wins, though a farther one has a correction and its own median" {
@@ -79,13 +83,16 @@ test "a nearer value that has no median doesn't hide a farther pair" {
 
 test "a withdrawal is the reason, whatever else the station has or lacks" {
   offset = each(0, -15, 15)
-  expect_lack([], :withdrawn, withdrawn: [offset])
-  expect_lack([(each(Kind.all), 0, 1)], :withdrawn, withdrawn: [offset])
-  expect_lack([(:median, 0, 2), (:correction, offset, 1)], :withdrawn, withdrawn: [offset, offset])
+  expect_left_out([], :withdrawn, withdrawn: [offset])
+  expect_left_out([(each(Kind.all), 0, 1)], :withdrawn, withdrawn: [offset])
+  expect_left_out([(:median, 0, 2), (:correction, offset, 1)], :withdrawn, withdrawn: [
+    offset,
+    offset,
+  ])
 }
 
 test "a withdrawn station doesn't fall back on a day that's as near or farther" {
-  expect_lack([(:median, 0, 2), (:current, each(-3, -2, 2, 3), 1)], :withdrawn, [each(-2, 2)])
+  expect_left_out([(:median, 0, 2), (:current, each(-3, -2, 2, 3), 1)], :withdrawn, [each(-2, 2)])
 }
 
 test "a station keeps a day that's nearer than its withdrawal, as a narrower window would" {
@@ -95,5 +102,5 @@ test "a station keeps a day that's nearer than its withdrawal, as a narrower win
 }
 
 test "a farther withdrawal doesn't lift a nearer one" {
-  expect_lack([(:median, 0, 2), (:current, 2, 1)], :withdrawn, withdrawn: [-1, each(-5, 5)])
+  expect_left_out([(:median, 0, 2), (:current, 2, 1)], :withdrawn, withdrawn: [-1, each(-5, 5)])
 }
