@@ -4,8 +4,15 @@ import ./record { Kind, Millimetres }
 // Where a record was written: its file's place on the command line, and then its line.
 pub data Position { file: Int, line: Int }
 
+// How many days the widest window reaches on each side. Two texts can't refer to a constant, and
+// have to spell it out: the message of window.Reach, and the help for --within.
+pub const max_reach = 15
+
 // How many days after the date a day is. The date itself is 0.
-pub type Offset = Int where -15 <= it <= 15
+pub type Offset = Int where -max_reach <= it <= max_reach
+
+// How many days from the date a day is, on either side.
+pub type Distance = Int where 0 <= it <= max_reach
 
 pub data Reading { kind: Kind, offset: Offset, millimetres: Millimetres, position: Position }
 

@@ -1,12 +1,9 @@
 // What's known of one station across the window, and which one day it counts by.
-import ./day { Day, Offset, Reading }
+import ./day { Day, Distance, Offset, Reading }
 import ./record { Millimetres }
 
 // What one record says about a station.
 pub type Update = reading(Reading) | withdrawal(Offset)
-
-// How many days from the date a day is, on either side.
-pub type Distance = Int where 0 <= it <= 15
 
 // Every day's readings are kept, since one that arrives later may make any day the one to count by.
 pub data Station { days: Map<Offset, Day> = Map(), nearest_withdrawal: Distance? = none }

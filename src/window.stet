@@ -1,9 +1,9 @@
 // The days around the date whose records are used.
 import time { Date }
-import ./day { Offset }
+import ./day { Offset, max_reach }
 import ./record { When }
 
-pub type Reach = Int where 0 <= it <= 15, "must be a whole number from 0 to 15"
+pub type Reach = Int where 0 <= it <= max_reach, "must be a whole number from 0 to 15"
 
 // It runs from `reach` days before the date to `reach` days after it, with both ends included.
 pub data Window { date: Date, reach: Reach }
