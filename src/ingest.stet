@@ -5,10 +5,11 @@ import ./basin { Summary }
 import ./board { Basins, Board, set_up }
 import ./catalog { Catalog, Problem }
 import ./day { Position, Reading }
-import ./inputs { Source }
+import ./file_names { Source }
 import ./record { Rejection, StationId }
 import ./station { Update }
 import ./window { Window }
+import ./file_lines
 
 pub type BadCatalog = bad_line(number: Int, problem: Problem) | no_basins
 
@@ -27,7 +28,7 @@ pub fn read_catalog(path: Path) -> Catalog {
   }
 
   var catalog = Catalog(), number = 0
-  inputs.each_line(path, line => {
+  file_lines.each_line(path, line => {
     number += 1
     catalog.add_line(line) catch problem { fail BadCatalog.bad_line(number, problem) }
   })
@@ -57,20 +58,22 @@ pub fn read_networks(
   // The basins are only read once every file has been, at the last place where it's named.
   claim before Board.snapshot(_) {
     every index in 0..files.size {
-      if inputs.is_last_of(sources, sources[index], index) {
+      if file_names.is_last_of(sources, sources[index], index) {
         read_network(file_index: index) returned _
       }
     }
   }
 
   // A file isn't read at any other place, so two of its versions can't both be used.
-  claim before read_network(_, _, index, _) { inputs.is_last_of(sources, sources[index], index) }
+  claim before read_network(_, _, index, _) {
+    file_names.is_last_of(sources, sources[index], index)
+  }
 
   claim if succeeds { last Board.snapshot returned seen and seen == result.basins }
 
   // Two readings of a file could see two versions of it. One is enough, since each of its lines
   // would outrank its own copy from an earlier place.
-  last_places = inputs.last_places(sources)
+  last_places = file_names.last_places(sources)
   (board, basins) = set_up(catalog)
   with Basins = take basins {
     indexes = List.filled_by(files.size, index => index)
@@ -80,7 +83,7 @@ pub fn read_networks(
     })
 
     for index, last in last_places {
-      if last != index { inputs.refuse_if_parted(files[last], files[index]) }
+      if last != index { file_names.refuse_if_parted(files[last], files[index]) }
     }
 
     Outcome { basins: board.snapshot(), unused: last_places.map(last => unused[last]) }
@@ -94,7 +97,7 @@ fn read_network(board: Board, window: Window, file_index: Int, path: Path) -> Un
   }
 
   var unused = Unused {}, number = 0
-  inputs.each_line(path, line => {
+  file_lines.each_line(path, line => {
     number += 1
     use_line(board, window, Position { file: file_index, line: number }, line, edit unused)
   })

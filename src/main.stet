@@ -5,9 +5,10 @@ import system
 import time { Date }
 import ./board
 import ./ingest { BadCatalog, Unused }
-import ./inputs { NamedTwice }
+import ./file_names { NamedTwice }
 import ./report
 import ./window { Reach, Window }
+import ./file_lines
 
 const exit_rejected_lines: u8 = 1
 const exit_bad_input: u8 = 2
@@ -17,7 +18,11 @@ const exit_output_lost: u8 = 3
 claim never uses board.Basins except [board.Board.post, board.Board.snapshot]
 
 // The files' lines only come from the function that notices a change. The rest look up names.
-claim never uses files except [inputs.each_line, inputs.identify, inputs.refuse_if_parted]
+claim never uses files except [
+  file_lines.each_line,
+  file_names.identify,
+  file_names.refuse_if_parted,
+]
 
 // Prints each basin's snowpack as a percentage of its median for the date.
 data Options {
@@ -40,10 +45,10 @@ fn complain(message: Str) { Log.line("snowpack: {system.unquoted_line(message)}"
 
 fn run(options: Options) -> u8 {
   // Nothing is read until all the names have been checked together, the basins file's among them.
-  claim before ingest.read_catalog(_) { inputs.identify returned _ }
-  claim before inputs.identify(named) { identical(named, [options.basins] + options.networks) }
+  claim before ingest.read_catalog(_) { file_names.identify returned _ }
+  claim before file_names.identify(named) { identical(named, [options.basins] + options.networks) }
 
-  sources = inputs.identify([options.basins] + options.networks)
+  sources = file_names.identify([options.basins] + options.networks)
   catalog = ingest.read_catalog(options.basins.path())
   window = Window { date: options.date, reach: options.within }
   outcome = ingest.read_networks(catalog, window, options.networks, sources[1..])

@@ -1,0 +1,57 @@
+// Reads the lines of one whole version of a file.
+import io
+import streams
+import system
+import xxh { Xxh64 }
+
+const byte_order_mark = "\u{feff}"
+
+// A file may change while `handle` is getting its lines. So it's only if this call succeeds that
+// they were all from one version.
+pub fn each_line<E>(path: Path, handle: fn([u8]) fails E) {
+  file = io.open(path)
+  before = file.stat()
+  if before.kind is not :file {
+    _ = pass_lines(file, handle)
+    return
+  }
+
+  // The size and the time can both stay the same, as after `cp -p`, so the bytes are compared too.
+  has_same_bytes = (pass_lines(file, handle) == checksum_of(file)) catch failure {
+    // A change can itself cause a failure, by tearing a line or by shortening the file.
+    if file.stat() != before { fail file.error(:changed) }
+    fail failure
+  }
+
+  if not has_same_bytes or file.stat() != before { fail file.error(:changed) }
+}
+
+// Returns the checksum of the bytes that were read.
+fn pass_lines<E>(file: io.File, handle: fn([u8]) fails E) -> u64 {
+  var reader = file.reader()
+  var lines = streams.LineReader.new(system.no_limit)
+  var checksum = Xxh64()
+  loop {
+    has_line = lines.next(() => {
+      chunk = try reader.next()
+      checksum.add(chunk)
+      chunk
+    }) catch streams.LineTooLong(_) {
+      panic("there's no limit")
+    }
+
+    if not has_line { return checksum.digest() }
+    var text = lines.line()
+    if lines.number == 1 and text.strip_prefix(byte_order_mark) is some(rest) { text = rest }
+
+    // A line may end with LF, CR LF or CR. The reader only knows the first two, so it would let a
+    // comment that ends with CR run on over the lines after it.
+    for line in text.split('\r') { handle(line) }
+  }
+}
+
+fn checksum_of(file: io.File) -> u64 {
+  var checksum = Xxh64()
+  file.read_with(chunk => checksum.add(chunk))
+  checksum.digest()
+}
