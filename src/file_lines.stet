@@ -6,9 +6,9 @@ import xxh { Xxh64 }
 
 const byte_order_mark = "\u{feff}"
 
-// A file may change while `handle` is getting its lines. So it's only if this call succeeds that
-// they were all from one version.
-pub fn each_line<E>(path: Path, handle: fn([u8]) fails E) {
+// Passes each line to `handle` with its number, which starts at 1. The file may change meanwhile,
+// so it's only if this call succeeds that the lines were all from one version.
+pub fn each_line<E>(path: Path, handle: fn(Int, [u8]) fails E) {
   file = io.open(path)
   before = file.stat()
   if before.kind is not :file {
@@ -27,10 +27,11 @@ pub fn each_line<E>(path: Path, handle: fn([u8]) fails E) {
 }
 
 // Returns the checksum of the bytes that were read.
-fn pass_lines<E>(file: io.File, handle: fn([u8]) fails E) -> u64 {
+fn pass_lines<E>(file: io.File, handle: fn(Int, [u8]) fails E) -> u64 {
   var reader = file.reader()
   var lines = streams.LineReader.new(system.no_limit)
   var checksum = Xxh64()
+  var number = 0
   loop {
     has_line = lines.next(() => {
       chunk = try reader.next()
@@ -42,11 +43,14 @@ fn pass_lines<E>(file: io.File, handle: fn([u8]) fails E) -> u64 {
 
     if not has_line { return checksum.digest() }
     var text = lines.line()
-    if lines.number == 1 and text.strip_prefix(byte_order_mark) is some(rest) { text = rest }
+    if number == 0 and text.strip_prefix(byte_order_mark) is some(rest) { text = rest }
 
     // A line may end with LF, CR LF or CR. The reader only knows the first two, so it would let a
     // comment that ends with CR run on over the lines after it.
-    for line in text.split('\r') { handle(line) }
+    for line in text.split('\r') {
+      number += 1
+      handle(number, line)
+    }
   }
 }
 

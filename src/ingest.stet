@@ -27,9 +27,8 @@ pub fn read_catalog(path: Path) -> Catalog {
     Catalog.add_line never failed and not result.basins.is_empty()
   }
 
-  var catalog = Catalog(), number = 0
-  file_lines.each_line(path, line => {
-    number += 1
+  var catalog = Catalog()
+  file_lines.each_line(path, (number, line) => {
     catalog.add_line(line) catch problem { fail BadCatalog.bad_line(number, problem) }
   })
 
@@ -96,9 +95,8 @@ fn read_network(board: Board, window: Window, file_index: Int, path: Path) -> Un
     wanted == window and position.file == file_index and position.line == use_line.calls.size + 1
   }
 
-  var unused = Unused {}, number = 0
-  file_lines.each_line(path, line => {
-    number += 1
+  var unused = Unused {}
+  file_lines.each_line(path, (number, line) => {
     use_line(board, window, Position { file: file_index, line: number }, line, edit unused)
   })
 
