@@ -14,50 +14,84 @@ pub type Source =
   | device(numbers: (Int, Int))
   | missing(name: Text)
 
-// Returns each file's source. It reads none of the files, so it never waits for their input.
-pub fn identify(files: [cli.File]) -> List<Source> {
-  claim if succeeds { result.size == files.size }
+// One name on the command line, and what it led to as the run started.
+pub data NamedFile { file: cli.File, source: Source }
 
-  // A name is only looked up once, or a mv between two looks would make two files of it.
-  var by_name = Map<Text, Source>(), seen = Set<Source>(), sources = List<Source>()
-  for file in files {
-    source = by_name.get_or_insert_by(file.text(), () => look_up(file) else :missing(file.text()))
-
-    // Two readers of a pipe or a terminal would each get some of its lines.
-    if seen.has(source) and is_stream(file, source) { fail NamedTwice { name: file.text() } }
-    seen.add(source)
-    sources.push(source)
+// Looks up all the names, and returns the networks'. The basins file's only matters if it's a pipe
+// or a terminal that's named again. No file is read, so this never waits for input.
+pub fn identify(basins: cli.File, networks: [cli.File]) -> List<NamedFile> {
+  claim if succeeds { result.size == networks.size }
+  claim if succeeds {
+    every place, named in result { identical(named.file, networks[place]) }
   }
 
-  sources
+  var seen = Seen {}
+  _ = seen.add(basins)
+  networks.map(file => NamedFile { file, source: seen.add(file) })
 }
 
-// Returns, for each place in the list, the last place that has the same source.
-pub fn last_places(sources: [Source]) -> List<Int> {
-  claim result.size == sources.size
-  claim every place, last in result { is_last_of(sources, sources[place], last) }
+data Seen { by_name: Map<Text, Source> = Map(), sources: Set<Source> = Set() }
+
+fn Seen.add(edit self, file: cli.File) -> Source {
+  // A name is only looked up once, or a mv between two looks would make two files of it.
+  source = @by_name.get_or_insert_by(file.text(), () => look_up(file) else :missing(file.text()))
+
+  // Two readers of a pipe or a terminal would each get some of its lines.
+  if @sources.has(source) and is_stream(file, source) { fail NamedTwice { name: file.text() } }
+  @sources.add(source)
+  source
+}
+
+// Returns the last place of each file, in order. Two readings of a file could see two versions of
+// it, and one is enough, since each of its lines outranks its own copy from an earlier place.
+pub fn places_to_read(names: [NamedFile]) -> List<Int> {
+  claim every place: Int { result.has(place) == is_last_place(names, place) }
+  claim every named in names {
+    any place in result { names[place].source == named.source }
+  }
+
+  lasts = last_places(names)
+  List.filled_by(names.size, place => place).filter(place => lasts[names[place].source] == place)
+}
+
+// Fails if two names of one file have come to lead to different files, as links can. Only one of
+// those files has been read, so the other's lines would be lost.
+pub fn refuse_if_parted(names: [NamedFile]) {
+  lasts = last_places(names)
+  for place, named in names {
+    last = lasts[named.source]
+    if last != place and have_parted(names[last].file, named.file) {
+      fail io.error(names[last].file.path(), :changed)
+    }
+  }
+}
+
+fn have_parted(file: cli.File, other: cli.File) -> Bool {
+  // The second look at `file` keeps a mv that both names followed from passing for a parting.
+  source = look_up(file)
+  look_up(other) != source and look_up(file) == source
+}
+
+fn last_places(names: [NamedFile]) -> Map<Source, Int> {
+  claim every named in names { result.has(named.source) }
+  claim every source, last in result { is_last_place(names, last) and names[last].source == source }
 
   var lasts = Map<Source, Int>()
-  for place, source in sources {
-    invariant every seen, last in lasts { is_last_of(sources[..place], seen, last) }
+  for place, named in names {
+    invariant every source, last in lasts {
+      is_last_place(names[..place], last) and names[last].source == source
+    }
 
-    lasts[source] = place
+    lasts[named.source] = place
   }
 
-  sources.map(source => lasts[source])
+  lasts
 }
 
-pub spec fn is_last_of(sources: [Source], source: Source, place: Int) -> Bool {
-  0 <= place < sources.size
-    and sources[place] == source
-    and every later in place + 1..sources.size { sources[later] != source }
-}
-
-// Fails if two names of one file have come to lead to different files, as links can.
-pub fn refuse_if_parted(file: cli.File, other: cli.File) {
-  // The second look at `file` keeps a mv that both names followed from passing for that.
-  source = look_up(file)
-  if look_up(other) != source and look_up(file) == source { fail io.error(file.path(), :changed) }
+// Whether there's a name at this place, and no later one leads to the same file.
+pub spec fn is_last_place(names: [NamedFile], place: Int) -> Bool {
+  0 <= place < names.size
+    and every later in place + 1..names.size { names[later].source != names[place].source }
 }
 
 fn look_up(file: cli.File) -> Source? {

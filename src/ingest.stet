@@ -1,11 +1,10 @@
 // Reads the files, and passes the networks' records to the basins.
-import cli
 import cores
 import ./basin { Summary }
 import ./board { Basins, Board, set_up }
 import ./catalog { Catalog, Problem }
 import ./day { Position, Reading }
-import ./file_names { Source }
+import ./file_names { NamedFile, Source, is_last_place }
 import ./record { Rejection, StationId }
 import ./station { Update }
 import ./window { Window }
@@ -18,8 +17,8 @@ pub data RejectedLine { number: Int, reason: Rejection }
 // What one network's file held that couldn't be used.
 pub data Unused { rejected: List<RejectedLine> = [], in_no_basin: Set<StationId> = Set() }
 
-// `unused` has an item for each file, in the order in which they were given.
-pub data Outcome { basins: List<Summary>, unused: List<Unused> }
+// `unused` has one entry for each file, however many times it's named.
+pub data Outcome { basins: List<Summary>, unused: Map<Source, Unused> }
 
 pub fn read_catalog(path: Path) -> Catalog {
   // A bad line is never skipped, since its stations would vanish from their basin.
@@ -37,55 +36,36 @@ pub fn read_catalog(path: Path) -> Catalog {
 }
 
 // Reads the files together, as many at once as there are cores.
-pub fn read_networks(
-  catalog: Catalog,
-  window: Window,
-  files: [cli.File],
-  sources: [Source],
-) -> Outcome {
-  require sources.size == files.size
-
+pub fn read_networks(catalog: Catalog, window: Window, networks: [NamedFile]) -> Outcome {
   // There's one board and one list of basins, so they can't come from different catalogs.
   claim set_up.calls.size == 1
   claim before set_up(given) { identical(given, catalog) }
 
   // A file's rank is its place on the command line.
-  claim before read_network(_, wanted, index, path) {
-    wanted == window and 0 <= index < files.size and path == files[index].path()
+  claim before read_network(_, wanted, place, path) {
+    wanted == window and 0 <= place < networks.size and path == networks[place].file.path()
   }
 
   // The basins are only read once every file has been, at the last place where it's named.
   claim before Board.snapshot(_) {
-    every index in 0..files.size {
-      if file_names.is_last_of(sources, sources[index], index) {
-        read_network(file_index: index) returned _
-      }
+    every place in 0..networks.size {
+      if is_last_place(networks, place) { read_network(file_index: place) returned _ }
     }
   }
 
   // A file isn't read at any other place, so two of its versions can't both be used.
-  claim before read_network(_, _, index, _) {
-    file_names.is_last_of(sources, sources[index], index)
-  }
+  claim before read_network(_, _, place, _) { is_last_place(networks, place) }
 
   claim if succeeds { last Board.snapshot returned seen and seen == result.basins }
 
-  // Two readings of a file could see two versions of it. One is enough, since each of its lines
-  // would outrank its own copy from an earlier place.
-  last_places = file_names.last_places(sources)
   (board, basins) = set_up(catalog)
   with Basins = take basins {
-    indexes = List.filled_by(files.size, index => index)
-    unused = cores.map(indexes, index => {
-      if last_places[index] != index { return Unused {} }
-      read_network(board, window, index, files[index].path())
+    unused = cores.map(file_names.places_to_read(networks), place => {
+      NamedFile { file, source } = networks[place]
+      (source, read_network(board, window, place, file.path()))
     })
 
-    for index, last in last_places {
-      if last != index { file_names.refuse_if_parted(files[last], files[index]) }
-    }
-
-    Outcome { basins: board.snapshot(), unused: last_places.map(last => unused[last]) }
+    Outcome { basins: board.snapshot(), unused: Map.of_pairs(unused) }
   }
 }
 

@@ -46,13 +46,23 @@ fn complain(message: Str) { Log.line("snowpack: {system.unquoted_line(message)}"
 fn run(options: Options) -> u8 {
   // Nothing is read until all the names have been checked together, the basins file's among them.
   claim before ingest.read_catalog(_) { file_names.identify returned _ }
-  claim before file_names.identify(named) { identical(named, [options.basins] + options.networks) }
+  claim before file_names.identify(basins, networks) {
+    identical(basins, options.basins) and identical(networks, options.networks)
+  }
 
-  sources = file_names.identify([options.basins] + options.networks)
+  // A file that's named twice is read once, so there's no table unless its names still agree.
+  claim before report.format(_, _) { file_names.refuse_if_parted returned _ }
+
+  networks = file_names.identify(options.basins, options.networks)
   catalog = ingest.read_catalog(options.basins.path())
   window = Window { date: options.date, reach: options.within }
-  outcome = ingest.read_networks(catalog, window, options.networks, sources[1..])
-  for index, unused in outcome.unused { report_unused(options.networks[index].text(), unused) }
+  outcome = ingest.read_networks(catalog, window, networks)
+  file_names.refuse_if_parted(networks)
+
+  for named in networks {
+    report_unused(named.file.text(), outcome.unused[named.source])
+  }
+
   for warning in report.warnings(outcome.basins) { complain(warning.message(options.date)) }
 
   io.write_stdout(report.format(outcome.basins, options.date)) catch e {
@@ -60,7 +70,8 @@ fn run(options: Options) -> u8 {
     return exit_output_lost
   }
 
-  if outcome.unused.all(unused => unused.rejected.is_empty()) { 0 } else { exit_rejected_lines }
+  has_rejected_lines = outcome.unused.any((_, unused) => not unused.rejected.is_empty())
+  if has_rejected_lines { exit_rejected_lines } else { 0 }
 }
 
 fn report_unused(file_name: Str, unused: Unused) {
