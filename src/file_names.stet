@@ -3,15 +3,16 @@ import cli
 import file_details
 import io
 
-const dev_tty = (5, 0)  // These are its device numbers on Linux.
+const dev_tty = Device { major: 5, minor: 0 }  // These are its numbers on Linux.
 
 pub data NamedTwice { name: Text }
+pub data Device { major: Int, minor: Int }
 
 // What a name leads to. All of a file's names have the same one.
 pub type Source =
   | stored(disk: Int, inode: Int)
   | pipe(disk: Int, inode: Int)
-  | device(numbers: (Int, Int))
+  | device(Device)
   | missing(name: Text)
 
 // One name on the command line, and what it led to as the run started.
@@ -96,20 +97,35 @@ pub spec fn is_last_place(names: [NamedFile], place: Int) -> Bool {
 
 fn look_up(file: cli.File) -> Source? {
   found = try file_details.metadata(file.path(), follow: true)
-  numbers = (found.major, found.minor)
+  device = Device { major: found.major, minor: found.minor }
   match found.kind {
     :pipe => :pipe(found.device, found.inode)
-    :char_device => :device(if numbers == dev_tty { own_terminal() else numbers } else { numbers })
+    :char_device => :device(if device == dev_tty { own_terminal() else device } else { device })
     else => :stored(found.device, found.inode)
   }
 }
 
-// Returns the device numbers of the terminal that /dev/tty stands for. See tty_nr in proc(5).
-fn own_terminal() -> (Int, Int)? {
+// Returns the terminal that /dev/tty stands for.
+fn own_terminal() -> Device? {
   status = io.read("/proc/self/stat") catch io.Error { reason: :missing, .. } { return none }
+  terminal_in(status)
+}
+
+// A process's status has its id, its name in parentheses, and then a row of fields. The name may
+// itself have spaces and parentheses.
+fn terminal_in(status: [u8]) -> Device? {
   after_name = try status.cut_last(')').1
-  packed = try (try after_name.words().get(4)).to_int()
-  ((packed >> 8) & 0xfff, (packed & 0xff) | ((packed >> 12) & 0xfff00))
+  [_state, _parent, _group, _session, terminal, ..] = after_name.words().list() else return none
+  unpack_device(try terminal.to_int())
+}
+
+// From the lowest bit up, Linux packs the minor number's low 8 bits, the major number's 12 bits,
+// and then the minor number's other 12.
+fn unpack_device(packed: Int) -> Device {
+  minor_low = packed & 0xff
+  major = (packed >> 8) & 0xfff
+  minor_high = (packed >> 20) & 0xfff
+  Device { major, minor: (minor_high << 8) | minor_low }
 }
 
 fn is_stream(file: cli.File, source: Source) -> Bool {
