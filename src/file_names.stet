@@ -38,8 +38,8 @@ fn Seen.add(edit self, file: cli.File) -> Source {
   source = @by_name.get_or_insert_by(file.text(), () => look_up(file) else :missing(file.text()))
 
   // Two readers of a pipe or a terminal would each get some of its lines.
-  if @sources.has(source) and is_stream(file, source) { fail NamedTwice { name: file.text() } }
-  @sources.add(source)
+  is_new = @sources.add(source)
+  if not is_new and is_stream(file, source) { fail NamedTwice { name: file.text() } }
   source
 }
 
@@ -51,8 +51,7 @@ pub fn places_to_read(names: [NamedFile]) -> List<Int> {
     any place in result { names[place].source == named.source }
   }
 
-  lasts = last_places(names)
-  List.filled_by(names.size, place => place).filter(place => lasts[names[place].source] == place)
+  last_places(names).values().sorted()
 }
 
 // Fails if two names of one file have come to lead to different files, as links can. Only one of
