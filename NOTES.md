@@ -12,7 +12,7 @@
 7. The same files give the same table and the same warnings, whichever task runs first.
 8. The index is the nearest whole percentage, with a half rounded up. It's absent exactly when the median sum is zero.
 9. Every station of a basin is shown once, as counted or as left out. One that's left out is shown as withdrawn if it's withdrawn for any day in the window. If not, it's shown as lacking a median if it has any value in the window. Otherwise it lacks a current value, and a median too unless it has one for the date itself.
-10. Only a station that counts gets a warning, and it gets each one once, however many basins list it. It gets one about a farther withdrawal exactly when it's withdrawn for a day in the window. It gets one about different values exactly when the day by which it counts has two `current` lines with different amounts and no correction. A warning changes neither the table nor the exit code.
+10. A station that counts can get two warnings, each once however many basins list it, and one that's left out gets neither. It gets one about a farther withdrawal exactly when it's withdrawn for a day in the window. It gets one about different values exactly when the day by which it counts has two `current` lines with different amounts and no correction. A warning changes neither the table nor the exit code.
 11. No table is printed when an option is given more than once, or when a pipe or a terminal is named more than once, under any names. The run doesn't wait for the input of such a pipe or terminal.
 12. No table is printed from an ordinary file that's seen to change while it's read, be it the basins file or a network's. Replacing a file by `mv` isn't such a change, and gives one version's table. So does a file that's named twice.
 
@@ -21,8 +21,7 @@
 - DAYS may be written with a sign or leading zeros, so `+3` and `03` both mean 3.
 - A line ends with LF, CR LF or CR, and a file may mix them. A byte-order mark is skipped at the start of a file. Further down a network's file, its line is rejected.
 - Capitals matter in a station id.
-- Stations that have a value, a median or a withdrawal for any day in the window but are in no basin are named on standard error, since that's how a mistyped id shows. They don't change the exit code.
-- Warnings come after the messages about the files' lines, in the order in which their stations are first listed as counted. If a station gets both, the one about a withdrawal comes first.
+- The warnings of rule 10 come after the messages about the files' lines, in the order in which their stations are first listed as counted. If a station gets both, the one about a withdrawal comes first.
 - A file is seen to change if its size or its modification time does, or if a second reading finds other bytes. So adding a line counts, as does `touch`, but `chmod` doesn't. A change after the file has been read doesn't stop the run.
 - Which names lead to one file is decided as the run starts. An ordinary file is then read once, when its last place comes, and its bad lines are reported under each name. If two of its names are links that come to lead to different files during the run, that's refused as a change.
 - The refusal of a pipe or a terminal has the first name that's a repeat. `/dev/tty` is a name of the run's own terminal, which is found the Linux way. `/dev/console` and `/dev/tty0` count as terminals of their own. Other devices, such as `/dev/null`, may be named twice.
